@@ -1,0 +1,124 @@
+// Where the pots, perches and feeders stand.
+
+pub const width = 13
+pub const height = 8
+pub const pot_count = 12
+pub const perch_count = 3
+pub const feeder_count = 2
+
+pub type Column = Int where 0 <= it < width
+pub type Row = Int where 0 <= it < height
+pub data Cell { column: Column, row: Row }
+
+pub type Pot = Int where 0 <= it < pot_count
+pub type Perch = Int where 0 <= it < perch_count
+pub type Feeder = Int where 0 <= it < feeder_count
+pub type Thing = pot(Pot) | perch(Perch) | feeder(Feeder)
+
+const thing_count = pot_count + perch_count + feeder_count
+type Slot = Int where 0 <= it < thing_count
+
+// Counts the steps between two cells, where a step may be diagonal.
+pub fn Cell.steps_to(self, other: Cell) -> Int {
+  max((@column - other.column).abs(), (@row - other.row).abs())
+}
+
+// The square of the distance in a straight line, for finding what's nearest.
+pub fn Cell.squared_distance(self, other: Cell) -> Int {
+  (@column - other.column).pow(2) + (@row - other.row).pow(2)
+}
+
+// Returns none beyond the hedge.
+pub fn Cell.offset(self, columns: Int, rows: Int) -> Cell? {
+  Cell { column: try Column.of(@column + columns), row: try Row.of(@row + rows) }
+}
+
+pub fn pot_letter(pot: Pot) -> Char { Char(u8(Int('A') + pot)) }
+
+// Accepts either case.
+pub fn pot_named(letter: Char) -> Pot? { Pot.of(Int(letter.lower_ascii()) - Int('a')) }
+
+fn Thing.slot(self) -> Slot {
+  match self {
+    :pot(pot) => pot
+    :perch(perch) => pot_count + perch
+    :feeder(feeder) => pot_count + perch_count + feeder
+  }
+}
+
+fn thing_in(slot: Slot) -> Thing {
+  if slot < pot_count {
+    :pot(slot)
+  } else if slot < pot_count + perch_count {
+    :perch(slot - pot_count)
+  } else {
+    :feeder(slot - pot_count - perch_count)
+  }
+}
+
+pub fn all_things() -> List<Thing> { List.filled_by(thing_count, slot => thing_in(slot)) }
+
+pub type Garden { cells: [Cell; thing_count] }
+  // Nothing stands on top of anything else.
+  claim every a in 0..thing_count {
+    every b in 0..thing_count {
+      if a != b { @cells[a] != @cells[b] }
+    }
+  }
+
+fn at(column: Column, row: Row) -> Cell { Cell { column, row } }
+
+// The garden as the gardener finds it. Like grows beside like, so little comes of leaving it alone.
+pub fn Garden.new() -> Garden {
+  Garden {
+    cells: [
+      // pots A to D
+      at(1, 1),
+      at(3, 1),
+      at(3, 3),
+      at(1, 3),
+      // pots E to H
+      at(8, 1),
+      at(10, 0),
+      at(12, 2),
+      at(9, 3),
+      // pots I to L
+      at(4, 7),
+      at(6, 5),
+      at(9, 6),
+      at(11, 7),
+      // perches
+      at(2, 2),
+      at(10, 2),
+      at(1, 6),
+      // feeders
+      at(2, 1),
+      at(6, 2),
+    ],
+  }
+}
+
+pub fn Garden.cell_of(self, thing: Thing) -> Cell { @cells[thing.slot()] }
+
+pub fn Garden.thing_at(self, cell: Cell) -> Thing? { thing_in(try @cells.find(cell)) }
+
+// Puts a thing in a cell. Whatever stood there takes its old place.
+pub fn Garden.move(edit self, thing: Thing, to: Cell) {
+  claim @cell_of(thing) == to
+  claim every other: Thing {
+    if other != thing {
+      @cell_of(other)
+        == if (old self).cell_of(other) == to {
+          (old self).cell_of(thing)
+        } else {
+          (old self).cell_of(other)
+        }
+    }
+  }
+
+  if @cells.find(to) is some(taken) {
+    @cells.swap(thing.slot(), taken)
+  } else {
+    @cells[thing.slot()] = to
+  }
+}
