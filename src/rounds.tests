@@ -1,0 +1,96 @@
+import ./garden { Thing }
+import ./genes { Wild }
+
+const scarlet = Wild.scarlet.kind
+const white = Wild.white.kind
+
+// Pots A and B stand alone by perch 1 in the top left corner. The other pots and the feeders are
+// far off, as are the other perches.
+fn corner_garden() -> Garden {
+  var layout = Garden.new()
+  for pot in 2..pot_count { layout.move(:pot(pot), Cell { column: pot + 1, row: 7 }) }
+  layout.move(:feeder(0), Cell { column: 0, row: 7 })
+  layout.move(:feeder(1), Cell { column: 1, row: 7 })
+  layout.move(:perch(1), Cell { column: 7, row: 0 })
+  layout.move(:perch(2), Cell { column: 12, row: 0 })
+  layout
+}
+
+fn things(flight: Flight) -> List<Thing> { flight.stops.map(stop => stop.thing) }
+
+test "Ember gives up his patch in the evening, and flies a circuit" {
+  day = plan_day(corner_garden(), [scarlet; pot_count])
+  expect day.map(round => round.flight_of(:ember).patch is not none) == [true, true, false]
+  expect things(day[0].flight_of(:ember)) == [:pot(0), :pot(1)]
+  expect things(day[2].flight_of(:ember)) == [:pot(0), :pot(1), :pot(2), :pot(3)]
+}
+
+test "a circuit goes to the nearest neglected blooms, and leaves out what another bird drank" {
+  round = plan(corner_garden(), [Kind { ..scarlet, tube: 1 }; pot_count], :morning)
+  expect things(round.flight_of(:jade)) == [:pot(11), :pot(10), :pot(9), :pot(8)]
+  expect things(round.flight_of(:needle)) == [:pot(5), :pot(4), :pot(3), :pot(2)]
+}
+
+test "Ember hoards long flowers that he can't drink from, until a richer patch lures him off" {
+  var layout = corner_garden()
+  layout.move(:feeder(0), Cell { column: 2, row: 1 })
+  hoarded = plan(layout, [white; pot_count], :morning).flight_of(:ember)
+  expect hoarded.patch?.sources.size == 3 and things(hoarded) == [:feeder(0)]
+
+  layout.move(:feeder(1), Cell { column: 7, row: 1 })
+  lured = plan(layout, [white; pot_count], :morning)
+  expect lured.flight_of(:ember).patch?.perch == 1
+  expect things(lured.flight_of(:jade)) == [:feeder(0), :pot(0), :pot(1)]
+}
+
+test "pollen is carried past a feeder and into the next round" {
+  var layout = corner_garden()
+  layout.move(:feeder(0), Cell { column: 2, row: 1 })
+  by_ember = crosses(plan_day(layout, [scarlet; pot_count])).filter(cross => cross.bird == :ember)
+  expect by_ember.map(cross => (cross.father, cross.mother))
+    == [(0, 1), (1, 0), (0, 1), (1, 0), (0, 1)]
+}
+
+test "a flower that's visited twice running sets no seed with itself" {
+  var layout = corner_garden()
+  layout.move(:feeder(0), Cell { column: 2, row: 1 })
+  layout.move(:pot(1), Cell { column: 2, row: 7 })
+  expect not crosses(plan_day(layout, [scarlet; pot_count])).any(cross => cross.bird == :ember)
+}
+
+// This works from the garden itself, and not from the patch that the bird was offered.
+test "in any garden, a defended patch is all that's free near its perch, and it pays" (
+  moves: List<(Thing, Cell)>,
+  blooms: [Kind; pot_count],
+  hour: Hour,
+) {
+  var layout = Garden.new(), guarded = Set<Thing>(), drunk = Set<Thing>(), perches = Set<Int>()
+  for (thing, cell) in moves { layout.move(thing, cell) }
+  round = plan(layout, blooms, hour)
+  expect round.flights.size == 3
+  for bird in Bird.all {
+    flight = round.flight_of(bird)
+    for stop in flight.stops { expect drunk.add(stop.thing) }
+    patch = flight.patch else continue
+    expect perches.add(patch.perch)
+
+    perch = layout.cell_of(:perch(patch.perch))
+    var nectar = 0, steps = 2, size = 0
+    for thing in garden.all_things() {
+      cell = layout.cell_of(thing)
+      away = max((cell.column - perch.column).abs(), (cell.row - perch.row).abs())
+      if thing is :perch(_) or away > 2 or not guarded.add(thing) { continue }
+      steps += away
+      size += 1
+      if not things(flight).has(thing) { continue }
+      nectar += if thing is :pot(pot) {
+        [6, 5, 3][Int(hour)] + blooms[pot].tube
+      } else {
+        [12, 10, 8][Int(hour)]
+      }
+    }
+
+    expect size == patch.sources.size and nectar == patch.nectar(bird, hour)
+    expect nectar >= steps * [2, 3, 4][Int(bird)]
+  }
+}
