@@ -5,7 +5,7 @@ import ./genes { Kind }
 import ./patches { Patch, repays }
 
 // The most stops that a bird with no patch makes in one round.
-pub const circuit_length = 4
+pub const circuit_length = 3
 
 // One bird's part in a round. If it has no patch, its stops are a circuit.
 pub data Flight { bird: Bird, patch: Patch?, stops: List<Source> }

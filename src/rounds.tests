@@ -22,13 +22,13 @@ test "Ember gives up his patch in the evening, and flies a circuit" {
   day = plan_day(corner_garden(), [scarlet; pot_count])
   expect day.map(round => round.flight_of(:ember).patch is not none) == [true, true, false]
   expect things(day[0].flight_of(:ember)) == [:pot(0), :pot(1)]
-  expect things(day[2].flight_of(:ember)) == [:pot(0), :pot(1), :pot(2), :pot(3)]
+  expect things(day[2].flight_of(:ember)) == [:pot(0), :pot(1), :pot(2)]
 }
 
-test "a circuit goes to the nearest neglected blooms, and leaves out what another bird drank" {
+test "a circuit goes from the bird's roost to the nearest neglected blooms" {
   round = plan(corner_garden(), [Kind { ..scarlet, tube: 1 }; pot_count], :morning)
-  expect things(round.flight_of(:jade)) == [:pot(11), :pot(10), :pot(9), :pot(8)]
-  expect things(round.flight_of(:needle)) == [:pot(5), :pot(4), :pot(3), :pot(2)]
+  expect things(round.flight_of(:jade)) == [:pot(11), :pot(10), :pot(9)]
+  expect things(round.flight_of(:needle)) == [:pot(5), :pot(4), :pot(3)]
 }
 
 test "Ember hoards long flowers that he can't drink from, until a richer patch lures him off" {
