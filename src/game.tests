@@ -1,0 +1,160 @@
+// The blue flower in pot E takes B's place in Ember's patch, and he comes to it from scarlet C.
+fn after_first_cross() -> Game {
+  var game = Game.new(1)
+  game.move(:pot(4), game.layout.cell_of(:pot(1)))
+  game.fly()
+  game
+}
+
+const scarlet_and_blue = Packet.pod(2, 4, :ember)
+
+test "left alone, the birds only cross like with like" {
+  var game = Game.new(1)
+  game.fly()
+  expect game.records.seeds.size > 20
+  expect game.records.seeds.all(seed => seed.genome.kind() == game.records.kind_of(seed.mother))
+}
+
+test "a seed blooms next season, and takes the place of the pot's plant" {
+  var game = after_first_cross()
+  expect game.sow(11, scarlet_and_blue) and game.bloom(11).name() == "long white"
+  game.next_season()
+  expect game.season == 2 and game.bloom(11).name() == "short lilac"
+  expect game.records.origin_of(game.pots[11])?.bird == Bird.ember
+  expect game.bloom(10).name() == "long white" and game.seeds_left(scarlet_and_blue) is none
+}
+
+test "a pod runs out, and gets a seed back when a sowing is undone or replaced" {
+  var game = after_first_cross()
+  expect game.seeds_left(scarlet_and_blue) == 3
+  for pot in 0..3 { expect game.sow(pot, scarlet_and_blue) }
+  expect game.sow(3, :cutting(:white))
+  expect not game.sow(3, scarlet_and_blue) and game.sown_in(3) == Packet.cutting(:white)
+
+  game.unsow(0)
+  expect game.sow(1, :cutting(:blue))
+  expect game.seeds_left(scarlet_and_blue) == 2 and game.sown_in(0) is none
+}
+
+type Step = move(Thing, Cell) | sow(Pot, u8) | unsow(Pot) | advance
+
+test "whatever the gardener does, the seeds are the forecast's, and none is lost or doubled" (
+  seed: Int,
+  steps: List<Step>,
+) {
+  var game = Game.new(seed), gathered = 0
+  for step in steps {
+    match step {
+      :move(thing, to) => if not game.has_flown { game.move(thing, to) }
+      :sow(pot, choice) => if game.has_flown {
+        packets = game.packets()
+        _ = game.sow(pot, packets[choice % packets.size])
+      }
+      :unsow(pot) => game.unsow(pot)
+      :advance if game.has_flown => {
+        game.next_season()
+        gathered = 0
+      }
+      :advance => {
+        forecast = rounds.crosses(game.day())
+        before = game.records.seeds.size
+        game.fly()
+        gathered = forecast.size
+        expect game.records.seeds[before..].map(set => (set.mother, set.father, set.bird))
+          == forecast.map(cross => (game.pots[cross.mother], game.pots[cross.father], cross.bird))
+      }
+    }
+
+    held = game.tin.values().flat_map(ids => ids) + game.sown.filter_map(sowing => sowing?.seed)
+    expect held.size == gathered and Set.of(held).size == gathered
+  }
+}
+
+// What follows is a gardener who plays as a person might, by trying moves and reading the forecast.
+
+// Prefers parents that are strong, and that have every gene between them.
+fn promise(a: Kind, b: Kind) -> Int {
+  [a.red + b.red, a.blue + b.blue, a.tube + b.tube].sum(doses => [0, 5, 8, 10, 11][doses])
+}
+
+fn worth(layout: Garden, blooms: [Kind; pot_count]) -> Int {
+  promises = rounds.crosses(rounds.plan_day(layout, blooms))
+    .map(cross => promise(blooms[cross.mother], blooms[cross.father]))
+  promises.sorted().last_items(9).sum()
+}
+
+fn arrange(edit game: Game, edit rng: Rng, tries: Int) {
+  things = garden.all_things()
+  var best = worth(game.layout, game.blooms())
+  for _ in 0..tries {
+    thing = things[rng.below(things.size)]
+    to = Cell { column: rng.below(garden.width), row: rng.below(garden.height) }
+    var tried = copy game.layout
+    tried.move(thing, to)
+    if worth(tried, game.blooms()) >= best {
+      best = worth(tried, game.blooms())
+      game.move(thing, to)
+    }
+  }
+}
+
+fn sow_well(edit game: Game) {
+  blooms = game.blooms()
+  var pots = List.filled_by(pot_count, pot => pot).sorted_by(pot => -blooms[pot].strength())
+  kept = pots.first_items(3).map(pot => blooms[pot])
+  missing = Wild.all.filter(wild => not kept.any(kind => shares_a_gene(kind, wild.kind)))
+  packets = game.packets().sorted_by(packet => {
+    if packet is :pod(a, b, _) { -promise(blooms[a], blooms[b]) } else { 0 }
+  })
+
+  for index, pot in pots[3..] {
+    if missing.get(index) is some(wild) and game.sow(pot, :cutting(wild)) { continue }
+    for packet in packets {
+      if game.sow(pot, packet) { break }
+    }
+  }
+}
+
+fn shares_a_gene(a: Kind, b: Kind) -> Bool { a.red * b.red + a.blue * b.blue + a.tube * b.tube > 0 }
+
+fn play_season(edit game: Game, edit rng: Rng, tries: Int) {
+  arrange(edit game, edit rng, tries)
+  game.fly()
+  sow_well(edit game)
+  game.next_season()
+}
+
+// Returns the season in which the wish bloomed, or gives up at 40.
+fn play_out(take game: Game, tries: Int) -> Int {
+  var rng = random.new(7)
+  while game.wish_season is none and game.season < 40 { play_season(edit game, edit rng, tries) }
+  game.season
+}
+
+test "the wish takes several seasons, and comes sooner to a gardener who arranges the garden" {
+  arranged = List.filled_by(12, seed => play_out(Game.new(seed), 100))
+  left_alone = List.filled_by(12, seed => play_out(Game.new(seed), 0))
+  expect arranged.all(seasons => 4 <= seasons <= 12)
+  expect arranged.sum() + 12 <= left_alone.sum()
+}
+
+test "the wish can still be reached after two of its genes are lost" {
+  var game = Game.new(1)
+  game.fly()
+  only = Packet.cutting(each(Wild.all))
+  for pot in 0..pot_count { expect game.sow(pot, only) }
+  game.next_season()
+  expect play_out(game, 100) < 20
+}
+
+test "the wish is marked in the season when it first blooms, and stays marked" {
+  var game = Game.new(3), rng = random.new(7)
+  while not game.blooms().has(genes.wish) {
+    expect game.wish_season is none
+    play_season(edit game, edit rng, 100)
+  }
+
+  first = game.season
+  play_season(edit game, edit rng, 100)
+  expect game.wish_season == first
+}
