@@ -134,6 +134,7 @@ pub fn Game.next_season(edit self) {
     sowing = @sown[pot].take() else continue
     @pots[pot] = match sowing.packet {
       :cutting(wild) => @records.add_wild(wild)
+      // allow(slow-guard): this scans the plants for an earlier sowing, at most 12 times a season.
       :pod(_, _, _) => @records.grow(sowing.seed else panic("sowing from a pod takes a seed"))
     }
   }

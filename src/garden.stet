@@ -33,6 +33,10 @@ pub fn Cell.offset(self, columns: Int, rows: Int) -> Cell? {
   Cell { column: try Column.of(@column + columns), row: try Row.of(@row + rows) }
 }
 
+pub fn all_cells() -> List<Cell> {
+  List.filled_by(width * height, index => Cell { column: index % width, row: index / width })
+}
+
 pub fn pot_letter(pot: Pot) -> Char { Char(u8(Int('A') + pot)) }
 
 // Accepts either case.

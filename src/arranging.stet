@@ -1,0 +1,64 @@
+// The screen on which the gardener moves pots, perches and feeders.
+import extra/tui { Key }
+import ./game { Game }
+import ./garden { Cell, Garden, Thing }
+import ./lawn
+import ./sheet { Sheet }
+
+pub type Arranging {
+  pub readonly cursor: Cell = Cell { column: 1, row: 1 },
+  // The game's garden only changes when this is put down.
+  pub readonly carried: Thing? = none,
+}
+
+pub fn Arranging.new() -> Arranging { Arranging {} }
+
+// The garden as it would be if the gardener put down what they're carrying.
+pub fn Arranging.preview(self, game: Game) -> Garden {
+  var layout = copy game.layout
+  if @carried is some(thing) { layout.move(thing, @cursor) }
+  layout
+}
+
+pub fn Arranging.press(edit self, edit game: Game, key: Key) {
+  match key {
+    :left => @step(-1, 0)
+    :right => @step(1, 0)
+    :up => @step(0, -1)
+    :down => @step(0, 1)
+    :tab => @cursor = game.layout.cell_of(next_fixture(game.layout.thing_at(@cursor)))
+    :escape => if @carried.take() is some(thing) { @cursor = game.layout.cell_of(thing) }
+    :char(' ') | :enter if @carried is some(thing) => {
+      game.move(thing, @cursor)
+      @carried = none
+    }
+    :char(' ') => @carried = game.layout.thing_at(@cursor)
+    :char(letter) if garden.pot_named(letter) is some(pot) =>
+      @cursor = game.layout.cell_of(:pot(pot))
+    else => {}
+  }
+}
+
+fn Arranging.step(edit self, columns: Int, rows: Int) {
+  if @cursor.offset(columns, rows) is some(cell) { @cursor = cell }
+}
+
+// Goes around the perches and the feeders.
+fn next_fixture(current: Thing?) -> Thing {
+  fixtures = garden.all_things().filter(thing => thing is not :pot(_))
+  position = fixtures.find_where(thing => thing == current) else return fixtures[0]
+  fixtures[(position + 1) % fixtures.size]
+}
+
+pub fn Arranging.draw(self, game: Game, edit page: Sheet) {
+  page.heading("Bred by Hummingbirds", game.season)
+  lawn.paint_ground(edit page)
+  lawn.paint_cursor(edit page, @cursor, @carried is not none)
+  lawn.paint_things(edit page, @preview(game), game.blooms())
+
+  if @carried is none {
+    page.keys([("←↑↓→ A-L Tab", "point"), ("Space", "lift"), ("q", "quit")])
+  } else {
+    page.keys([("←↑↓→ A-L Tab", "carry"), ("Space", "put down, or swap"), ("Esc", "put back")])
+  }
+}

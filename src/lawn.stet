@@ -1,0 +1,75 @@
+// Paints the garden from above. Each of its cells is four columns by two rows, which looks square.
+import extra/tui { Color }
+import ./art
+import ./garden { Cell, Garden, pot_count }
+import ./genes { Kind }
+import ./sheet { Sheet }
+
+const cell_width = 4
+const cell_height = 2
+
+// The sheet's column and row of the first cell, just inside the hedge.
+const left = 1
+const top = 2
+const columns = garden.width * cell_width
+const rows = garden.height * cell_height
+
+const grass = [Color.rgb(24, 40, 28), Color.rgb(27, 44, 31)]
+const hedge = Color.rgb(30, 66, 38)
+const leaf = Color.rgb(66, 122, 70)
+const clay = Color.rgb(176, 100, 62)
+const wood = Color.rgb(200, 170, 120)
+const syrup = Color.rgb(255, 190, 70)
+const cursor_glow = Color.rgb(84, 96, 74)
+
+fn corner(cell: Cell) -> (Int, Int) {
+  (left + cell.column * cell_width, top + cell.row * cell_height)
+}
+
+fn tint(edit page: Sheet, cell: Cell, color: Color) {
+  (x, y) = corner(cell)
+  page.fill(x, y, cell_width, cell_height, color)
+}
+
+pub fn paint_ground(edit page: Sheet) {
+  page.fill(left - 1, top - 1, columns + 2, rows + 2, hedge)
+  for x in left - 1..=left + columns {
+    for y in top - 1..=top + rows {
+      is_inside = left <= x < left + columns and top <= y < top + rows
+      if not is_inside {
+        page.write(x, y, ["♣", " ", "♠", "♣", " "][(x * 2 + y) % 5], leaf)
+      }
+    }
+  }
+
+  for cell in garden.all_cells() { tint(edit page, cell, grass[(cell.column + cell.row) % 2]) }
+}
+
+// This goes under the things, since a pot has a background of its own.
+pub fn paint_cursor(edit page: Sheet, cell: Cell, is_carrying: Bool) {
+  (x, y) = corner(cell)
+  tint(edit page, cell, cursor_glow)
+  page.write(x + 3, y + 1, if is_carrying { "↕" } else { "◂" }, sheet.gold)
+}
+
+pub fn paint_things(edit page: Sheet, layout: Garden, blooms: [Kind; pot_count]) {
+  for thing in garden.all_things() {
+    (x, y) = corner(layout.cell_of(thing))
+    match thing {
+      :pot(pot) => {
+        page.write(x, y, art.glyph(blooms[pot]), art.petal(blooms[pot]))
+        page.write(x, y + 1, "▝ ▘", clay)
+        page.fill(x + 1, y + 1, 1, 1, clay)
+        page.write(x + 1, y + 1, "{garden.pot_letter(pot)}", :rgb(255, 244, 226))
+      }
+      :perch(perch) => {
+        page.write(x, y, "━┳━", wood)
+        page.write(x, y + 1, " ┃{perch + 1}", wood)
+      }
+      :feeder(_) => {
+        page.write(x, y, " ▆ ", syrup)
+        page.write(x, y + 1, "╘╩╛", :rgb(236, 90, 76))
+      }
+    }
+  }
+}

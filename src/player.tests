@@ -1,0 +1,22 @@
+// Plays the game through its real view, with no terminal.
+import extra/term_ui as ui
+import ./app { App }
+import ./view
+
+pub const up = "\x1b[A"
+pub const down = "\x1b[B"
+pub const right = "\x1b[C"
+pub const left = "\x1b[D"
+pub const escape = "\x1b"
+
+pub data Player { app: App, session: ui.Session }
+
+pub fn Player.new(seed: Int = 1) -> Player {
+  Player { app: App.new(seed), session: ui.Session.new((80, 24)) }
+}
+
+// Types the keys, and returns the text on the screen.
+pub fn Player.press(edit self, keys: Str) -> Text {
+  @session.send_keys(keys, uses_alt: false)
+  @session.render((edit provider) => with ui.View = edit provider { view.show(edit @app) }).text()
+}

@@ -1,0 +1,80 @@
+// An 80 by 24 sheet of characters that every screen is painted on. Unlike a tui.Frame, it lets text
+// be written over a background that was painted earlier.
+import extra/tui { Color, Frame, Style }
+
+pub const columns = 80
+pub const rows = 24
+
+pub const paper = Color.rgb(17, 23, 20)
+pub const bar = Color.rgb(34, 46, 39)
+pub const highlight = Color.rgb(62, 78, 64)
+pub const ink = Color.rgb(228, 226, 212)
+pub const faint = Color.rgb(140, 154, 140)
+pub const gold = Color.rgb(250, 208, 96)
+
+data Mark { char: Char = ' ', color: Color = ink, background: Color = paper }
+
+pub type Sheet { marks: List<Mark>, pen_column: Int = 0, pen_row: Int = 0 }
+  where marks.size == columns * rows
+
+pub fn Sheet.new() -> Sheet { Sheet { marks: List.filled(columns * rows, Mark {}) } }
+
+fn index_of(column: Int, row: Int) -> Int? {
+  if 0 <= column < columns and 0 <= row < rows { row * columns + column } else { none }
+}
+
+pub fn Sheet.fill(edit self, left: Int, top: Int, width: Int, height: Int, background: Color) {
+  for row in top..top + height {
+    for column in left..left + width {
+      if index_of(column, row) is some(index) { @marks[index].background = background }
+    }
+  }
+}
+
+// Whatever falls off the sheet is left out.
+pub fn Sheet.write(edit self, column: Int, row: Int, text: Str, color: Color = ink) {
+  @pen_column = column
+  @pen_row = row
+  @add(text, color)
+}
+
+// Carries on from the end of the last text.
+pub fn Sheet.add(edit self, text: Str, color: Color = ink) {
+  for char in text.chars {
+    if index_of(@pen_column, @pen_row) is some(index) {
+      @marks[index] = Mark { ..@marks[index], char, color }
+    }
+
+    @pen_column += 1
+  }
+}
+
+pub fn Sheet.heading(edit self, title: Str, season: Int) {
+  @fill(0, 0, columns, 1, bar)
+  @write(1, 0, title, gold)
+  label = "Season {season}"
+  @write(columns - 1 - label.size, 0, label)
+}
+
+// Fills the last row with keys and what they do.
+pub fn Sheet.keys(edit self, keys: [(Str, Str)]) {
+  @fill(0, rows - 1, columns, 1, bar)
+  @write(1, rows - 1, "")
+  for (key, action) in keys {
+    @add(key, gold)
+    @add(" {action}  ", faint)
+  }
+}
+
+// Puts the sheet in the middle of the terminal.
+pub fn Sheet.show(self, edit frame: Frame) {
+  blank = " ".repeat(frame.columns)
+  for row in 0..frame.rows { frame.put(0, row, blank, Style { background: paper }) }
+
+  left = (frame.columns - columns) / 2
+  top = (frame.rows - rows) / 2
+  for index, mark in @marks {
+    style = Style { color: mark.color, background: mark.background }
+    frame.put(left + index % columns, top + index / columns, "{mark.char}", style)
+  }
+}
