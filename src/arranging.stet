@@ -1,14 +1,19 @@
 // The screen on which the gardener moves pots, perches and feeders.
 import extra/tui { Key }
+import ./birds { Hour }
+import ./forecast
 import ./game { Game }
 import ./garden { Cell, Garden, Thing }
 import ./lawn
+import ./rounds
 import ./sheet { Sheet }
 
 pub type Arranging {
   pub readonly cursor: Cell = Cell { column: 1, row: 1 },
   // The game's garden only changes when this is put down.
   pub readonly carried: Thing? = none,
+  // The round whose forecast is showing.
+  hour: Hour = :morning,
 }
 
 pub fn Arranging.new() -> Arranging { Arranging {} }
@@ -33,6 +38,9 @@ pub fn Arranging.press(edit self, edit game: Game, key: Key) {
       @carried = none
     }
     :char(' ') => @carried = game.layout.thing_at(@cursor)
+    :char('1') => @hour = :morning
+    :char('2') => @hour = :noon
+    :char('3') => @hour = :evening
     :char(letter) if garden.pot_named(letter) is some(pot) =>
       @cursor = game.layout.cell_of(:pot(pot))
     else => {}
@@ -51,13 +59,20 @@ fn next_fixture(current: Thing?) -> Thing {
 }
 
 pub fn Arranging.draw(self, game: Game, edit page: Sheet) {
+  layout = @preview(game)
+  blooms = game.blooms()
+  day = rounds.plan_day(layout, blooms)
+
   page.heading("Bred by Hummingbirds", game.season)
+  forecast.paint_hours(edit page, @hour)
   lawn.paint_ground(edit page)
+  lawn.paint_round(edit page, day[Int(@hour)])
   lawn.paint_cursor(edit page, @cursor, @carried is not none)
-  lawn.paint_things(edit page, @preview(game), game.blooms())
+  lawn.paint_things(edit page, layout, blooms)
+  forecast.paint_birds(edit page, layout, blooms, day, @hour)
 
   if @carried is none {
-    page.keys([("←↑↓→ A-L Tab", "point"), ("Space", "lift"), ("q", "quit")])
+    page.keys([("←↑↓→ A-L Tab", "point"), ("Space", "lift"), ("1-3", "hour"), ("q", "quit")])
   } else {
     page.keys([("←↑↓→ A-L Tab", "carry"), ("Space", "put down, or swap"), ("Esc", "put back")])
   }

@@ -1,5 +1,6 @@
 // How flowers and birds look.
 import extra/tui { Color }
+import ./birds { Bird }
 import ./genes { Kind }
 
 table petal_of(color: genes.Color) -> Color {
@@ -23,4 +24,17 @@ pub fn glyph(kind: Kind) -> Str {
     :medium => " ═✿"
     :long => "══✿"
   }
+}
+
+pub table plumage(bird: Bird) -> Color {
+  :ember  => :rgb(255, 150, 60)
+  :jade   => :rgb(70, 226, 150)
+  :needle => :rgb(232, 226, 130)
+}
+
+// The ground in a bird's patch.
+pub table turf(bird: Bird) -> Color {
+  :ember  => :rgb(62, 46, 26)
+  :jade   => :rgb(22, 66, 56)
+  :needle => :rgb(58, 62, 34)
 }

@@ -1,8 +1,11 @@
 // Paints the garden from above. Each of its cells is four columns by two rows, which looks square.
 import extra/tui { Color }
 import ./art
+import ./birds { Bird }
 import ./garden { Cell, Garden, pot_count }
 import ./genes { Kind }
+import ./patches
+import ./rounds { Flight, Round }
 import ./sheet { Sheet }
 
 const cell_width = 4
@@ -71,5 +74,66 @@ pub fn paint_things(edit page: Sheet, layout: Garden, blooms: [Kind; pot_count])
         page.write(x, y + 1, "╘╩╛", :rgb(236, 90, 76))
       }
     }
+  }
+}
+
+// A place on the sheet, in braille dots. A character is two dots wide and four high.
+pub data Point { x: Int, y: Int }
+
+// Where a bird hovers to reach a cell.
+pub fn point_at(cell: Cell) -> Point {
+  (x, y) = corner(cell)
+  Point { x: x * 2 + 3, y: y * 4 + 2 }
+}
+
+// The gap in the hedge beside a bird's roost.
+pub fn gap_of(bird: Bird) -> Point {
+  inside = point_at(bird.roost)
+  Point { ..inside, y: inside.y + if bird.roost.row == 0 { -4 } else { 8 } }
+}
+
+// Where a flight begins and ends.
+pub fn base_of(flight: Flight) -> Point {
+  if flight.patch is some(patch) { point_at(patch.center) } else { gap_of(flight.bird) }
+}
+
+pub fn Point.toward(self, other: Point, part: Int, whole: Int) -> Point {
+  Point { x: @x + (other.x - @x) * part / whole, y: @y + (other.y - @y) * part / whole }
+}
+
+pub fn Point.distance(self, other: Point) -> Int {
+  ((@x - other.x).pow(2) + (@y - other.y).pow(2)).isqrt()
+}
+
+// Tints each patch, and draws each bird's way in dots.
+pub fn paint_round(edit page: Sheet, round: Round) {
+  // Where two patches overlap, the ground is the first bird's, as the flowers are.
+  for _, flight in reverse round.flights {
+    patch = flight.patch else continue
+    for cell in garden.all_cells() {
+      if patch.center.steps_to(cell) <= patches.reach {
+        tint(edit page, cell, art.turf(flight.bird))
+      }
+    }
+  }
+
+  for flight in round.flights {
+    var from = base_of(flight)
+    for stop in flight.stops {
+      to = point_at(stop.cell)
+      length = from.distance(to)
+      for along in 0..length by 2 {
+        dot = from.toward(to, along, length)
+        page.dot(dot.x, dot.y, art.plumage(flight.bird))
+      }
+
+      from = to
+    }
+  }
+
+  for bird in Bird.all {
+    gap = gap_of(bird)
+    column = min(gap.x / 2 - 2, left + columns - bird.title.size - 1)
+    page.write(column, gap.y / 4, " {bird.title} ", art.plumage(bird))
   }
 }

@@ -52,7 +52,7 @@ fn tour(bird: Bird, start: Cell, within_reach: [Source], max_stops: Size) -> Lis
 }
 
 // The patches that a bird could still take, after those ahead of it in the pecking order.
-pub fn patches_left(layout: Garden, all: [Source], ahead: [Flight]) -> List<Patch> {
+fn patches_left(layout: Garden, all: [Source], ahead: [Flight]) -> List<Patch> {
   claim every patch in result {
     every source in patch.sources {
       every flight in ahead { not flight.guards(source) }
@@ -136,6 +136,14 @@ pub fn plan_day(layout: Garden, blooms: [Kind; pot_count]) -> List<Round> {
 
 pub fn Round.flight_of(self, bird: Bird) -> Flight {
   @flights.first_where(flight => flight.bird == bird) else panic("every bird flies in every round")
+}
+
+// Returns the best patch that was left when it was this bird's turn, whether or not it took it.
+// A patch that has nothing for it to drink doesn't count.
+pub fn Round.best_offer(self, layout: Garden, blooms: [Kind; pot_count], bird: Bird) -> Patch? {
+  ahead = @flights.filter(flight => Int(flight.bird) < Int(bird))
+  offered = patches_left(layout, sources(layout, blooms), ahead)
+  patches.best_patch(bird, @hour, offered.filter(patch => patch.nectar(bird, @hour) > 0))
 }
 
 // Foretells the day's seeds. A bird carries the pollen of the last flower that it visited, even

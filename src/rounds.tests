@@ -71,7 +71,13 @@ test "in any garden, a defended patch is all that's free near its perch, and it 
   for bird in Bird.all {
     flight = round.flight_of(bird)
     for stop in flight.stops { expect drunk.add(stop.thing) }
-    patch = flight.patch else continue
+    offer = round.best_offer(layout, blooms, bird)
+    patch = flight.patch else {
+      if offer is some(refused) { expect refused.surplus(bird, hour) < 0 }
+      continue
+    }
+
+    expect offer == patch
     expect perches.add(patch.perch)
 
     perch = layout.cell_of(:perch(patch.perch))

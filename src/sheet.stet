@@ -49,6 +49,19 @@ pub fn Sheet.add(edit self, text: Str, color: Color = ink) {
   }
 }
 
+// The bit for each dot of a braille character, by row and then by column.
+const braille_bits: [[u32; 2]; 4] = [[1, 8], [2, 16], [4, 32], [64, 128]]
+const blank_braille: u32 = 0x2800
+
+// Adds one dot, in a grid that has two across and four down for each character.
+pub fn Sheet.dot(edit self, x: Int, y: Int, color: Color) {
+  index = index_of(x.floor_div(2), y.floor_div(4)) else return
+  code = u32(Int(@marks[index].char))
+  dots = if (code & ~0xff) == blank_braille { code } else { blank_braille }
+  char = Char.of(dots | braille_bits[y.floor_mod(4)][x.floor_mod(2)]) else panic("it's braille")
+  @marks[index] = Mark { ..@marks[index], char, color }
+}
+
 pub fn Sheet.heading(edit self, title: Str, season: Int) {
   @fill(0, 0, columns, 1, bar)
   @write(1, 0, title, gold)
