@@ -7,6 +7,7 @@ import ./garden { Cell, Garden, Thing }
 import ./lawn
 import ./rounds
 import ./sheet { Sheet }
+import ./sidebar
 
 pub type Arranging {
   pub readonly cursor: Cell = Cell { column: 1, row: 1 },
@@ -62,14 +63,19 @@ pub fn Arranging.draw(self, game: Game, edit page: Sheet) {
   layout = @preview(game)
   blooms = game.blooms()
   day = rounds.plan_day(layout, blooms)
+  pointed_at = layout.thing_at(@cursor)
 
   page.heading("Bred by Hummingbirds", game.season)
   forecast.paint_hours(edit page, @hour)
   lawn.paint_ground(edit page)
+  if pointed_at is some(:perch(_)) { lawn.paint_reach(edit page, @cursor) }
   lawn.paint_round(edit page, day[Int(@hour)])
   lawn.paint_cursor(edit page, @cursor, @carried is not none)
   lawn.paint_things(edit page, layout, blooms)
   forecast.paint_birds(edit page, layout, blooms, day, @hour)
+
+  sidebar.paint_thing(edit page, game, layout, pointed_at, @hour)
+  sidebar.paint_seeds(edit page, blooms, rounds.crosses(day), pointed_at)
 
   if @carried is none {
     page.keys([("←↑↓→ A-L Tab", "point"), ("Space", "lift"), ("1-3", "hour"), ("q", "quit")])

@@ -2,6 +2,7 @@
 import extra/tui { Color }
 import ./birds { Bird }
 import ./genes { Kind }
+import ./sheet { Sheet }
 
 table petal_of(color: genes.Color) -> Color {
   :white   => :rgb(244, 242, 232)
@@ -37,4 +38,100 @@ pub table turf(bird: Bird) -> Color {
   :ember  => :rgb(62, 46, 26)
   :jade   => :rgb(22, 66, 56)
   :needle => :rgb(58, 62, 34)
+}
+
+// Pictures are rows of pixels, two to a character. A dot is see-through.
+pub const portrait_width = 11
+pub const portrait_rows = 6
+
+table portrait(length: genes.Length) -> [Str; 12] {
+  :short  => [
+    "...........",
+    "...........",
+    "...........",
+    "...........",
+    "...........",
+    "...y.y.y...",
+    ".P.PPPPP.P.",
+    "..PPPPPPP..",
+    "...pPPPp...",
+    ".GG.gGg....",
+    "..GGGg.GGG.",
+    ".....gGG...",
+  ]
+  :medium => [
+    "...........",
+    "...........",
+    "...........",
+    "...y.y.y...",
+    "P.PPPPPPP.P",
+    ".PPPPPPPPP.",
+    "..pPPPPPp..",
+    "...PPPPp...",
+    "....PPp....",
+    ".GG.gGg....",
+    "..GGGg.GGG.",
+    ".....gGG...",
+  ]
+  :long   => [
+    "...y.y.y...",
+    "P.PPPPPPP.P",
+    ".PPPPPPPPP.",
+    "..pPPPPPp..",
+    "...PPPPp...",
+    "....PPp....",
+    "....PPp....",
+    "....PPp....",
+    "....PPp....",
+    ".GG.gGg....",
+    "..GGGg.GGG.",
+    ".....gGG...",
+  ]
+}
+
+fn shade(color: Color) -> Color {
+  :rgb(red, green, blue) = color else return color
+  :rgb(red / 4 * 3, green / 4 * 3, blue / 4 * 3)
+}
+
+fn paint_of(pixel: u8, petals: Color) -> Color? {
+  match pixel {
+    'P' => petals
+    'p' => shade(petals)
+    'y' => sheet.gold
+    'G' => Color.rgb(84, 168, 88)
+    'g' => Color.rgb(50, 118, 62)
+    else => none
+  }
+}
+
+fn paint_picture(edit page: Sheet, left: Int, top: Int, picture: [Str], petals: Color) {
+  for row in 0..picture.size / 2 {
+    for column, upper in picture[row * 2].bytes {
+      lower = picture[row * 2 + 1][column]
+      page.pixels(left + column, top + row, paint_of(upper, petals), paint_of(lower, petals))
+    }
+  }
+}
+
+pub fn paint_portrait(edit page: Sheet, left: Int, top: Int, kind: Kind) {
+  paint_picture(edit page, left, top, portrait(kind.length()), petal(kind))
+}
+
+// Adds the flower's glyph and its name.
+pub fn add_flower(edit page: Sheet, kind: Kind) {
+  page.add("{glyph(kind)} {kind.name()}", petal(kind))
+}
+
+// Shows the two copies of each gene, on three rows. A strong copy is filled in.
+pub fn paint_genes(edit page: Sheet, left: Int, top: Int, kind: Kind) {
+  doses = [
+    ("red  ", kind.red, petal_of(:scarlet)),
+    ("blue ", kind.blue, petal_of(:blue)),
+    ("tube ", kind.tube, sheet.ink),
+  ]
+  for row, (gene, dose, color) in doses {
+    page.write(left, top + row, gene, sheet.faint)
+    page.add("● ".repeat(dose) + "○ ".repeat(2 - dose), color)
+  }
 }

@@ -13,6 +13,14 @@ import ./rounds { Cross, Round }
 // lost for good.
 pub type Packet = pod(Pot, Pot, Bird) | cutting(Wild)
 
+// How many strong genes the parents have between them.
+pub fn Packet.strength(self, blooms: [Kind; pot_count]) -> Int {
+  match self {
+    :pod(first, second, _) => blooms[first].strength() + blooms[second].strength()
+    :cutting(wild) => 2 * wild.kind.strength()
+  }
+}
+
 // `seed` is none for a cutting.
 type Sowing { packet: Packet, seed: SeedId? }
 
@@ -92,10 +100,7 @@ pub fn Game.odds(self, packet: Packet) -> Map<Kind, Int> {
 
 // Lists the pods, with the strongest parents first, and then the cuttings.
 pub fn Game.packets(self) -> List<Packet> {
-  pods = @tin.keys().sorted_by(packet => {
-    if packet is :pod(a, b, _) { -@bloom(a).strength() - @bloom(b).strength() } else { 0 }
-  })
-
+  pods = @tin.keys().sorted_by(packet => -packet.strength(@blooms()))
   pods + Wild.all.map(wild => Packet.cutting(wild))
 }
 

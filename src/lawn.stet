@@ -18,6 +18,7 @@ const columns = garden.width * cell_width
 const rows = garden.height * cell_height
 
 const grass = [Color.rgb(24, 40, 28), Color.rgb(27, 44, 31)]
+const mown = Color.rgb(42, 60, 46)
 const hedge = Color.rgb(30, 66, 38)
 const leaf = Color.rgb(66, 122, 70)
 const clay = Color.rgb(176, 100, 62)
@@ -105,16 +106,19 @@ pub fn Point.distance(self, other: Point) -> Int {
   ((@x - other.x).pow(2) + (@y - other.y).pow(2)).isqrt()
 }
 
+// Tints the cells that a patch around this perch would cover.
+pub fn paint_reach(edit page: Sheet, perch: Cell, color: Color = mown) {
+  for cell in garden.all_cells() {
+    if perch.steps_to(cell) <= patches.reach { tint(edit page, cell, color) }
+  }
+}
+
 // Tints each patch, and draws each bird's way in dots.
 pub fn paint_round(edit page: Sheet, round: Round) {
   // Where two patches overlap, the ground is the first bird's, as the flowers are.
   for _, flight in reverse round.flights {
     patch = flight.patch else continue
-    for cell in garden.all_cells() {
-      if patch.center.steps_to(cell) <= patches.reach {
-        tint(edit page, cell, art.turf(flight.bird))
-      }
-    }
+    paint_reach(edit page, patch.center, art.turf(flight.bird))
   }
 
   for flight in round.flights {

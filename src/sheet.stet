@@ -49,6 +49,19 @@ pub fn Sheet.add(edit self, text: Str, color: Color = ink) {
   }
 }
 
+// Paints the upper and lower halves of a character.
+pub fn Sheet.pixels(edit self, column: Int, row: Int, upper: Color?, lower: Color?) {
+  match (upper, lower) {
+    (some(above), some(below)) => {
+      @fill(column, row, 1, 1, below)
+      @write(column, row, if above == below { "█" } else { "▀" }, above)
+    }
+    (some(above), none) => @write(column, row, "▀", above)
+    (none, some(below)) => @write(column, row, "▄", below)
+    (none, none) => {}
+  }
+}
+
 // The bit for each dot of a braille character, by row and then by column.
 const braille_bits: [[u32; 2]; 4] = [[1, 8], [2, 16], [4, 32], [64, 128]]
 const blank_braille: u32 = 0x2800
@@ -60,6 +73,11 @@ pub fn Sheet.dot(edit self, x: Int, y: Int, color: Color) {
   dots = if (code & ~0xff) == blank_braille { code } else { blank_braille }
   char = Char.of(dots | braille_bits[y.floor_mod(4)][x.floor_mod(2)]) else panic("it's braille")
   @marks[index] = Mark { ..@marks[index], char, color }
+}
+
+// Writes each line of the text on a row of its own.
+pub fn Sheet.lines(edit self, column: Int, top: Int, text: Str, color: Color = ink) {
+  for index, line in text.lines() { @write(column, top + index, line, color) }
 }
 
 pub fn Sheet.heading(edit self, title: Str, season: Int) {

@@ -1,0 +1,121 @@
+// The column beside the garden: what the cursor is on, and the day's seeds.
+import ./art
+import ./birds { Bird, Hour }
+import ./game { Game, Packet }
+import ./garden { Garden, Perch, Pot, Thing, pot_count, pot_letter }
+import ./genes { Kind }
+import ./patches
+import ./rounds { Cross }
+import ./sheet { Sheet, faint, gold }
+
+const left = 56
+const seeds_top = 10
+const seed_rows = 8
+
+pub fn paint_thing(edit page: Sheet, game: Game, layout: Garden, thing: Thing?, hour: Hour) {
+  match thing {
+    some(:pot(pot)) => paint_pot(edit page, game, pot)
+    some(:perch(perch)) => paint_perch(edit page, layout, game.blooms(), perch, hour)
+    some(:feeder(_)) => {
+      page.write(left, 1, "Feeder", gold)
+      page.write(
+        left,
+        3,
+        "Nectar {Hour.all.map(each_hour => "{each_hour.from_feeder}").join(", ")}",
+      )
+      page.lines(
+        left,
+        5,
+        "Beside a perch, it\nkeeps a bird there, or\nlures Ember away from\nanother one.",
+        faint,
+      )
+    }
+    none => paint_wish(edit page)
+  }
+}
+
+pub fn paint_wish(edit page: Sheet) {
+  page.write(left, 1, "You hope for a")
+  page.write(left, 2, genes.wish.name(), art.petal(genes.wish))
+  art.paint_portrait(edit page, left, 3, genes.wish)
+  art.paint_genes(edit page, left + 13, 5, genes.wish)
+}
+
+fn paint_pot(edit page: Sheet, game: Game, pot: Pot) {
+  kind = game.bloom(pot)
+  page.write(left, 1, "Pot {pot_letter(pot)}  ", gold)
+  page.add(kind.name(), art.petal(kind))
+
+  page.write(left, 2, "Suits", faint)
+  for bird in Bird.all {
+    if bird.can_drink(:bloom(kind.length())) { page.add(" {bird.title}", art.plumage(bird)) }
+  }
+
+  art.paint_portrait(edit page, left, 3, kind)
+  art.paint_genes(edit page, left + 13, 4, kind)
+  if game.records.origin_of(game.pots[pot]) is some(seed) {
+    page.write(left + 13, 8, "by ", faint)
+    page.add(seed.bird.title, art.plumage(seed.bird))
+  } else {
+    page.write(left + 13, 8, "wild", faint)
+  }
+}
+
+// Shows what the patch would be worth to each bird, if no other had taken any of it.
+fn paint_perch(
+  edit page: Sheet,
+  layout: Garden,
+  blooms: [Kind; pot_count],
+  perch: Perch,
+  hour: Hour,
+) {
+  patch = patches.patch_at(layout, perch, rounds.sources(layout, blooms))
+  page.write(left, 1, "Perch {perch + 1}", gold)
+  page.write(left, 2, "{patch.intruders()} intruders to chase")
+  page.write(left, 4, "{hour.name.pad_end(8)}nectar chasing", faint)
+  for index, bird in Bird.all {
+    pays = patch.surplus(bird, hour) >= 0
+    nectar = "{patch.nectar(bird, hour)}".pad_start(6)
+    page.write(left, 5 + index, bird.title.pad_end(8), art.plumage(bird))
+    page.add(
+      "{nectar} {if pays { "≥" } else { "<" }} {patch.cost(bird)}",
+      if pays { sheet.ink } else { faint },
+    )
+  }
+}
+
+// Lists the pods that these crosses fill. Those of the pot under the cursor come first.
+pub fn paint_seeds(
+  edit page: Sheet,
+  blooms: [Kind; pot_count],
+  crosses: [Cross],
+  pointed_at: Thing?,
+) {
+  var counts = Map<Packet, Int>()
+  for cross in crosses { counts.increment(game.pod_of(cross)) }
+  pods = counts.entry_list().sorted_by(pod => {
+    (not is_from(pod.key, pointed_at), -pod.key.strength(blooms))
+  })
+
+  page.write(left, seeds_top, "Today's seeds: {crosses.size}", gold)
+  shown = if pods.size > seed_rows { seed_rows - 1 } else { pods.size }
+  for index, pod in pods[..shown] {
+    row = seeds_top + 1 + index
+    if is_from(pod.key, pointed_at) { page.fill(left - 1, row, sheet.columns, 1, sheet.bar) }
+    :pod(first, second, bird) = pod.key else continue
+    page.write(left, row, "{pod.value}  {pot_letter(first)}")
+    page.add(art.glyph(blooms[first]), art.petal(blooms[first]))
+    page.add(" × ", faint)
+    page.add("{pot_letter(second)}")
+    page.add(art.glyph(blooms[second]), art.petal(blooms[second]))
+    page.add("  {bird.title}", art.plumage(bird))
+  }
+
+  if shown < pods.size {
+    page.write(left, seeds_top + seed_rows, "and {pods.size - shown} more pods", faint)
+  }
+}
+
+fn is_from(packet: Packet, thing: Thing?) -> Bool {
+  packet is :pod(first, second, _) and thing is some(:pot(pot)) and (pot == first or pot == second)
+}
