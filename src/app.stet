@@ -3,21 +3,45 @@ import extra/tui { Key }
 import ./arranging { Arranging }
 import ./game { Game }
 import ./sheet { Sheet }
+import ./sowing { Sowing }
+
+// The parts of a season, in order.
+type Stage = arranging | sowing(Sowing)
 
 pub type App {
   pub readonly game: Game,
   pub readonly has_quit: Bool = false,
+  stage: Stage = :arranging,
+  // This outlives its stage, so that the cursor stays where it was from season to season.
   arranging: Arranging = Arranging.new(),
 }
 
 pub fn App.new(seed: Int) -> App { App { game: Game.new(seed) } }
 
 pub fn App.press(edit self, key: Key) {
-  if key is :char('q') { @has_quit = true } else { @arranging.press(edit @game, key) }
+  if key is :char('q') { @has_quit = true } else { @press_in_stage(key) }
+}
+
+fn App.press_in_stage(edit self, key: Key) {
+  match edit @stage {
+    :arranging if key is :enter and @arranging.carried is none => {
+      @game.fly()
+      @stage = :sowing(Sowing.new())
+    }
+    :arranging => @arranging.press(edit @game, key)
+    :sowing(sowing) => if sowing.press(edit @game, key) {
+      @game.next_season()
+      @stage = :arranging
+    }
+  }
 }
 
 pub fn App.draw(self) -> Sheet {
   var page = Sheet.new()
-  @arranging.draw(@game, edit page)
+  match @stage {
+    :arranging => @arranging.draw(@game, edit page)
+    :sowing(sowing) => sowing.draw(@game, edit page)
+  }
+
   page
 }

@@ -78,7 +78,7 @@ pub fn Arranging.draw(self, game: Game, edit page: Sheet) {
   sidebar.paint_seeds(edit page, blooms, rounds.crosses(day), pointed_at)
 
   if @carried is none {
-    page.keys([("←↑↓→ A-L Tab", "point"), ("Space", "lift"), ("1-3", "hour"), ("q", "quit")])
+    page.keys([("←↑↓→ A-L Tab", "point"), ("Space", "lift"), ("1-3", "hour"), ("Enter", "fly")])
   } else {
     page.keys([("←↑↓→ A-L Tab", "carry"), ("Space", "put down, or swap"), ("Esc", "put back")])
   }

@@ -13,12 +13,16 @@ import ./rounds { Cross, Round }
 // lost for good.
 pub type Packet = pod(Pot, Pot, Bird) | cutting(Wild)
 
-// How many strong genes the parents have between them.
-pub fn Packet.strength(self, blooms: [Kind; pot_count]) -> Int {
-  match self {
-    :pod(first, second, _) => blooms[first].strength() + blooms[second].strength()
-    :cutting(wild) => 2 * wild.kind.strength()
+// Sorts the more promising packets first: those whose parents have more of the three genes between
+// them, and then more strong copies.
+pub fn Packet.rank(self, blooms: [Kind; pot_count]) -> (Int, Int) {
+  (a, b) = match self {
+    :pod(first, second, _) => (blooms[first], blooms[second])
+    :cutting(wild) => (wild.kind, wild.kind)
   }
+
+  missing = [a.red + b.red, a.blue + b.blue, a.tube + b.tube].count(copies => copies == 0)
+  (missing, -a.strength() - b.strength())
 }
 
 // `seed` is none for a cutting.
@@ -98,9 +102,9 @@ pub fn Game.odds(self, packet: Packet) -> Map<Kind, Int> {
   }
 }
 
-// Lists the pods, with the strongest parents first, and then the cuttings.
+// Lists the pods, with the most promising first, and then the cuttings.
 pub fn Game.packets(self) -> List<Packet> {
-  pods = @tin.keys().sorted_by(packet => -packet.strength(@blooms()))
+  pods = @tin.keys().sorted_by(packet => packet.rank(@blooms()))
   pods + Wild.all.map(wild => Packet.cutting(wild))
 }
 
@@ -108,6 +112,8 @@ pub fn Game.packets(self) -> List<Packet> {
 pub fn Game.seeds_left(self, packet: Packet) -> Size? { @tin.get(packet)?.size }
 
 pub fn Game.sown_in(self, pot: Pot) -> Packet? { @sown[pot]?.packet }
+
+pub fn Game.has_sown(self) -> Bool { @sown.any(sowing => sowing is not none) }
 
 // Puts what was sown in a pot back in the tin, so that the pot keeps its plant.
 pub fn Game.unsow(edit self, pot: Pot) {

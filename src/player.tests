@@ -20,3 +20,9 @@ pub fn Player.press(edit self, keys: Str) -> Text {
   @session.send_keys(keys, uses_alt: false)
   @session.render((edit provider) => with ui.View = edit provider { view.show(edit @app) }).text()
 }
+
+// Returns the first line on the screen that has this text, with single spaces between its words.
+pub fn line_with(screen: Str, text: Str) -> Text {
+  line = screen.lines().first_where(line => line.contains(text)) else panic("no {text} in {screen}")
+  line.words().list().join(" ")
+}

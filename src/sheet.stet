@@ -109,3 +109,10 @@ pub fn Sheet.show(self, edit frame: Frame) {
     frame.put(left + index % columns, top + index / columns, "{mark.char}", style)
   }
 }
+
+// Scrolls a list of `count` items so that the selected one is as near the middle as it can be.
+pub fn first_in_view(selected: Size, count: Size, visible: Size) -> Size {
+  claim if selected < count and visible > 0 { result <= selected < result + visible }
+
+  max(min(selected - visible / 2, count - visible), 0)
+}

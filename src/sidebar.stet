@@ -93,9 +93,8 @@ pub fn paint_seeds(
 ) {
   var counts = Map<Packet, Int>()
   for cross in crosses { counts.increment(game.pod_of(cross)) }
-  pods = counts.entry_list().sorted_by(pod => {
-    (not is_from(pod.key, pointed_at), -pod.key.strength(blooms))
-  })
+  pods = counts.entry_list()
+    .sorted_by(pod => { (not is_from(pod.key, pointed_at), pod.key.rank(blooms)) })
 
   page.write(left, seeds_top, "Today's seeds: {crosses.size}", gold)
   shown = if pods.size > seed_rows { seed_rows - 1 } else { pods.size }
