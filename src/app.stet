@@ -1,12 +1,13 @@
 // Which screen is showing, and the keys that lead from one to another.
 import extra/tui { Key }
 import ./arranging { Arranging }
+import ./flying { Flying }
 import ./game { Game }
 import ./sheet { Sheet }
 import ./sowing { Sowing }
 
 // The parts of a season, in order.
-type Stage = arranging | sowing(Sowing)
+type Stage = arranging | flying(Flying) | sowing(Sowing)
 
 pub type App {
   pub readonly game: Game,
@@ -26,9 +27,10 @@ fn App.press_in_stage(edit self, key: Key) {
   match edit @stage {
     :arranging if key is :enter and @arranging.carried is none => {
       @game.fly()
-      @stage = :sowing(Sowing.new())
+      @stage = :flying(Flying.new())
     }
     :arranging => @arranging.press(edit @game, key)
+    :flying(_) => if key is :enter | :char(' ') | :escape { @stage = :sowing(Sowing.new()) }
     :sowing(sowing) => if sowing.press(edit @game, key) {
       @game.next_season()
       @stage = :arranging
@@ -36,10 +38,17 @@ fn App.press_in_stage(edit self, key: Key) {
   }
 }
 
+pub fn App.is_animating(self) -> Bool { @stage is :flying(_) }
+
+pub fn App.tick(edit self) {
+  if edit @stage is :flying(flying) and flying.advance(@game) { @stage = :sowing(Sowing.new()) }
+}
+
 pub fn App.draw(self) -> Sheet {
   var page = Sheet.new()
   match @stage {
     :arranging => @arranging.draw(@game, edit page)
+    :flying(flying) => flying.draw(@game, edit page)
     :sowing(sowing) => sowing.draw(@game, edit page)
   }
 

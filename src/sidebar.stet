@@ -8,7 +8,7 @@ import ./patches
 import ./rounds { Cross }
 import ./sheet { Sheet, faint, gold }
 
-const left = 56
+pub const left = 56
 const seeds_top = 10
 const seed_rows = 8
 

@@ -126,10 +126,17 @@ fn paint_odds(edit page: Sheet, odds: Map<Kind, Int>) {
     row = odds_top + 2 + kind.tube
     page.write(column, odds_top + 1, kind.color().name.pad_start(7), art.petal(kind))
     page.write(1, row, kind.length().name, faint)
-    if kind == genes.wish { page.write(column + 1, row, "★", gold) }
+    is_wish = kind == genes.wish
     if odds.get(kind) is some(ways) {
       percent = (ways * 100 + genes.toss_count / 2) / genes.toss_count
-      page.write(column + 3, row, "{percent}%".pad_start(4), art.petal(kind))
+      page.write(
+        column,
+        row,
+        "{if is_wish { "★ " } else { "" }}{percent}%".pad_start(7),
+        art.petal(kind),
+      )
+    } else if is_wish {
+      page.write(column + 6, row, "☆", gold)
     } else {
       page.write(column + 6, row, "·", faint)
     }

@@ -3,7 +3,7 @@ import ./player { Player, down, line_with, up }
 // Blue E stands in for B in Ember's patch, so the first pod is three seeds of C × E.
 fn at_sowing() -> Player {
   var player = Player.new()
-  _ = player.press("e b \r")
+  _ = player.press("e b \r\r")
   player
 }
 

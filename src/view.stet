@@ -1,6 +1,7 @@
 // Connects the app to the terminal's keys and cells.
 import extra/term_ui as ui
 import ./app { App }
+import ./flying
 import ./sheet
 
 // This runs again after every key or timer, so it changes the app only inside a handler.
@@ -11,6 +12,8 @@ pub fn show(edit app: App) {
     if app.has_quit { ui.quit() }
     true
   })
+
+  if app.is_animating() and ui.every("flight", flying.tick_length) { app.tick() }
 
   ui.with_size((columns, rows) => {
     if columns < sheet.columns or rows < sheet.rows {
