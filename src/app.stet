@@ -1,13 +1,14 @@
 // Which screen is showing, and the keys that lead from one to another.
 import extra/tui { Key }
 import ./arranging { Arranging }
+import ./blooming { Blooming }
 import ./flying { Flying }
 import ./game { Game }
 import ./sheet { Sheet }
 import ./sowing { Sowing }
 
 // The parts of a season, in order.
-type Stage = arranging | flying(Flying) | sowing(Sowing)
+type Stage = arranging | flying(Flying) | sowing(Sowing) | blooming(Blooming)
 
 pub type App {
   pub readonly game: Game,
@@ -32,9 +33,12 @@ fn App.press_in_stage(edit self, key: Key) {
     :arranging => @arranging.press(edit @game, key)
     :flying(_) => if key is :enter | :char(' ') | :escape { @stage = :sowing(Sowing.new()) }
     :sowing(sowing) => if sowing.press(edit @game, key) {
+      first_new = @game.records.plants.size
       @game.next_season()
-      @stage = :arranging
+      @stage = :blooming(Blooming.new(@game, first_new))
     }
+    :blooming(_) if key is :enter | :escape => @stage = :arranging
+    :blooming(blooming) => blooming.press(key)
   }
 }
 
@@ -50,6 +54,7 @@ pub fn App.draw(self) -> Sheet {
     :arranging => @arranging.draw(@game, edit page)
     :flying(flying) => flying.draw(@game, edit page)
     :sowing(sowing) => sowing.draw(@game, edit page)
+    :blooming(blooming) => blooming.draw(@game, edit page)
   }
 
   page

@@ -1,6 +1,7 @@
 // How flowers and birds look.
 import extra/tui { Color }
 import ./birds { Bird }
+import ./garden { Pot }
 import ./genes { Kind }
 import ./sheet { Sheet }
 
@@ -41,9 +42,6 @@ pub table turf(bird: Bird) -> Color {
 }
 
 // Pictures are rows of pixels, two to a character. A dot is see-through.
-pub const portrait_width = 11
-pub const portrait_rows = 6
-
 table portrait(length: genes.Length) -> [Str; 12] {
   :short  => [
     "...........",
@@ -116,6 +114,14 @@ fn paint_picture(edit page: Sheet, left: Int, top: Int, picture: [Str], petals: 
 
 pub fn paint_portrait(edit page: Sheet, left: Int, top: Int, kind: Kind) {
   paint_picture(edit page, left, top, portrait(kind.length()), petal(kind))
+}
+
+// A clay pot with its letter on it, three columns wide.
+pub fn paint_pot(edit page: Sheet, left: Int, row: Int, pot: Pot) {
+  clay = Color.rgb(176, 100, 62)
+  page.write(left, row, "▝ ▘", clay)
+  page.fill(left + 1, row, 1, 1, clay)
+  page.write(left + 1, row, "{garden.pot_letter(pot)}", :rgb(255, 244, 226))
 }
 
 // Adds the flower's glyph and its name.

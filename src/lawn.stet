@@ -21,7 +21,6 @@ const grass = [Color.rgb(24, 40, 28), Color.rgb(27, 44, 31)]
 const mown = Color.rgb(42, 60, 46)
 const hedge = Color.rgb(30, 66, 38)
 const leaf = Color.rgb(66, 122, 70)
-const clay = Color.rgb(176, 100, 62)
 const wood = Color.rgb(200, 170, 120)
 const syrup = Color.rgb(255, 190, 70)
 const cursor_glow = Color.rgb(84, 96, 74)
@@ -62,9 +61,7 @@ pub fn paint_things(edit page: Sheet, layout: Garden, blooms: [Kind; pot_count])
     match thing {
       :pot(pot) => {
         page.write(x, y, art.glyph(blooms[pot]), art.petal(blooms[pot]))
-        page.write(x, y + 1, "▝ ▘", clay)
-        page.fill(x + 1, y + 1, 1, 1, clay)
-        page.write(x + 1, y + 1, "{garden.pot_letter(pot)}", :rgb(255, 244, 226))
+        art.paint_pot(edit page, x, y + 1, pot)
       }
       :perch(perch) => {
         page.write(x, y, "━┳━", wood)

@@ -21,6 +21,13 @@ pub fn Player.press(edit self, keys: Str) -> Text {
   @session.render((edit provider) => with ui.View = edit provider { view.show(edit @app) }).text()
 }
 
+// Plays a first season. Ember crosses C with E, whose seeds go in A and B, and L gets a cutting.
+pub fn Player.in_bloom() -> Player {
+  var player = Player.new()
+  _ = player.press("e b \r\rab{down.repeat(20)}l\r")
+  player
+}
+
 // Returns the first line on the screen that has this text, with single spaces between its words.
 pub fn line_with(screen: Str, text: Str) -> Text {
   line = screen.lines().first_where(line => line.contains(text)) else panic("no {text} in {screen}")

@@ -119,3 +119,8 @@ pub fn Records.kind_of(self, plant: PlantId) -> genes.Kind { @plants[plant].geno
 pub fn Records.origin_of(self, plant: PlantId) -> Seed? {
   @plants[plant].seed.map(seed => @seeds[seed])
 }
+
+// Returns the earliest plant of this kind, or none if there has never been one.
+pub fn Records.first_of(self, kind: genes.Kind) -> PlantId? {
+  @plants.find_where(plant => plant.genome.kind() == kind)
+}

@@ -75,6 +75,10 @@ pub fn Sheet.dot(edit self, x: Int, y: Int, color: Color) {
   @marks[index] = Mark { ..@marks[index], char, color }
 }
 
+pub fn Sheet.centered(edit self, column: Int, row: Int, text: Str, color: Color = ink) {
+  @write(column - text.char_count() / 2, row, text, color)
+}
+
 // Writes each line of the text on a row of its own.
 pub fn Sheet.lines(edit self, column: Int, top: Int, text: Str, color: Color = ink) {
   for index, line in text.lines() { @write(column, top + index, line, color) }
