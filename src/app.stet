@@ -4,16 +4,22 @@ import ./arranging { Arranging }
 import ./blooming { Blooming }
 import ./flying { Flying }
 import ./game { Game }
+import ./garden { Pot }
 import ./sheet { Sheet }
 import ./sowing { Sowing }
+import ./tree { Tree }
 
 // The parts of a season, in order.
 type Stage = arranging | flying(Flying) | sowing(Sowing) | blooming(Blooming)
+
+// Something to read, which covers the stage until it's closed.
+type Overlay = tree(Tree)
 
 pub type App {
   pub readonly game: Game,
   pub readonly has_quit: Bool = false,
   stage: Stage = :arranging,
+  overlay: Overlay? = none,
   // This outlives its stage, so that the cursor stays where it was from season to season.
   arranging: Arranging = Arranging.new(),
 }
@@ -21,7 +27,28 @@ pub type App {
 pub fn App.new(seed: Int) -> App { App { game: Game.new(seed) } }
 
 pub fn App.press(edit self, key: Key) {
-  if key is :char('q') { @has_quit = true } else { @press_in_stage(key) }
+  match key {
+    :char('q') => @has_quit = true
+    _ if @overlay is not none => @press_in_overlay(key)
+    :char('t') => if @pointed_pot() is some(pot) { @overlay = :tree(Tree.new(@game.pots[pot])) }
+    else => @press_in_stage(key)
+  }
+}
+
+fn App.pointed_pot(self) -> Pot? {
+  match @stage {
+    :arranging => @arranging.pointed_pot(@game)
+    :blooming(blooming) => blooming.selected
+    :flying(_) | :sowing(_) => none
+  }
+}
+
+fn App.press_in_overlay(edit self, key: Key) {
+  match edit @overlay {
+    _ if key is :escape | :enter => @overlay = none
+    some(:tree(tree)) => tree.press(@game.records, key)
+    none => {}
+  }
 }
 
 fn App.press_in_stage(edit self, key: Key) {
@@ -50,12 +77,19 @@ pub fn App.tick(edit self) {
 
 pub fn App.draw(self) -> Sheet {
   var page = Sheet.new()
+  match @overlay {
+    some(:tree(tree)) => tree.draw(@game, edit page)
+    none => @draw_stage(edit page)
+  }
+
+  page
+}
+
+fn App.draw_stage(self, edit page: Sheet) {
   match @stage {
     :arranging => @arranging.draw(@game, edit page)
     :flying(flying) => flying.draw(@game, edit page)
     :sowing(sowing) => sowing.draw(@game, edit page)
     :blooming(blooming) => blooming.draw(@game, edit page)
   }
-
-  page
 }

@@ -3,7 +3,7 @@ import extra/tui { Key }
 import ./birds { Hour }
 import ./forecast
 import ./game { Game }
-import ./garden { Cell, Garden, Thing }
+import ./garden { Cell, Garden, Pot, Thing }
 import ./lawn
 import ./rounds
 import ./sheet { Sheet }
@@ -24,6 +24,10 @@ pub fn Arranging.preview(self, game: Game) -> Garden {
   var layout = copy game.layout
   if @carried is some(thing) { layout.move(thing, @cursor) }
   layout
+}
+
+pub fn Arranging.pointed_pot(self, game: Game) -> Pot? {
+  if @preview(game).thing_at(@cursor) is some(:pot(pot)) { pot } else { none }
 }
 
 pub fn Arranging.press(edit self, edit game: Game, key: Key) {
@@ -78,7 +82,13 @@ pub fn Arranging.draw(self, game: Game, edit page: Sheet) {
   sidebar.paint_seeds(edit page, blooms, rounds.crosses(day), pointed_at)
 
   if @carried is none {
-    page.keys([("←↑↓→ A-L Tab", "point"), ("Space", "lift"), ("1-3", "hour"), ("Enter", "fly")])
+    page.keys([
+      ("←↑↓→ A-L Tab", "point"),
+      ("Space", "lift"),
+      ("1-3", "hour"),
+      ("Enter", "fly"),
+      ("t", "tree"),
+    ])
   } else {
     page.keys([("←↑↓→ A-L Tab", "carry"), ("Space", "put down, or swap"), ("Esc", "put back")])
   }
