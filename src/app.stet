@@ -8,12 +8,13 @@ import ./garden { Pot }
 import ./sheet { Sheet }
 import ./sowing { Sowing }
 import ./tree { Tree }
+import ./visit_log { VisitLog }
 
 // The parts of a season, in order.
 type Stage = arranging | flying(Flying) | sowing(Sowing) | blooming(Blooming)
 
 // Something to read, which covers the stage until it's closed.
-type Overlay = tree(Tree)
+type Overlay = tree(Tree) | visits(VisitLog)
 
 pub type App {
   pub readonly game: Game,
@@ -29,10 +30,22 @@ pub fn App.new(seed: Int) -> App { App { game: Game.new(seed) } }
 pub fn App.press(edit self, key: Key) {
   match key {
     :char('q') => @has_quit = true
+    :char('v') => @overlay = :visits(@open_visit_log())
     _ if @overlay is not none => @press_in_overlay(key)
     :char('t') => if @pointed_pot() is some(pot) { @overlay = :tree(Tree.new(@game.pots[pot])) }
     else => @press_in_stage(key)
   }
+}
+
+// From a family tree, the log opens at the visit that set the selected plant's seed.
+fn App.open_visit_log(self) -> VisitLog {
+  records = @game.records
+  if @overlay is some(:tree(tree))
+      and records.origin_of(tree.selected_plant(records)) is some(seed) {
+    return VisitLog { selected: seed.delivery }
+  }
+
+  VisitLog.at_latest(records)
 }
 
 fn App.pointed_pot(self) -> Pot? {
@@ -47,6 +60,7 @@ fn App.press_in_overlay(edit self, key: Key) {
   match edit @overlay {
     _ if key is :escape | :enter => @overlay = none
     some(:tree(tree)) => tree.press(@game.records, key)
+    some(:visits(log)) => log.press(@game.records, key)
     none => {}
   }
 }
@@ -69,7 +83,7 @@ fn App.press_in_stage(edit self, key: Key) {
   }
 }
 
-pub fn App.is_animating(self) -> Bool { @stage is :flying(_) }
+pub fn App.is_animating(self) -> Bool { @stage is :flying(_) and @overlay is none }
 
 pub fn App.tick(edit self) {
   if edit @stage is :flying(flying) and flying.advance(@game) { @stage = :sowing(Sowing.new()) }
@@ -79,6 +93,7 @@ pub fn App.draw(self) -> Sheet {
   var page = Sheet.new()
   match @overlay {
     some(:tree(tree)) => tree.draw(@game, edit page)
+    some(:visits(log)) => log.draw(@game, edit page)
     none => @draw_stage(edit page)
   }
 

@@ -102,7 +102,13 @@ pub fn Tree.draw(self, game: Game, edit page: Sheet) {
   art.paint_portrait(edit page, 68, 2, records.kind_of(plant))
   art.paint_genes(edit page, 69, 9, records.kind_of(plant))
   paint_story(edit page, records, plant)
-  page.keys([("↑↓", "choose"), ("→", "its ancestors"), ("←", "back down"), ("Esc", "close")])
+  page.keys([
+    ("↑↓", "choose"),
+    ("→", "its ancestors"),
+    ("←", "back down"),
+    ("v", "find the visit"),
+    ("Esc", "close"),
+  ])
 }
 
 fn paint_story(edit page: Sheet, records: Records, plant: PlantId) {
