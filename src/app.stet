@@ -4,7 +4,9 @@ import ./arranging { Arranging }
 import ./blooming { Blooming }
 import ./flying { Flying }
 import ./game { Game }
-import ./garden { Pot }
+import ./genes
+import ./pages
+import ./records { PlantId }
 import ./sheet { Sheet }
 import ./sowing { Sowing }
 import ./tree { Tree }
@@ -14,13 +16,15 @@ import ./visit_log { VisitLog }
 type Stage = arranging | flying(Flying) | sowing(Sowing) | blooming(Blooming)
 
 // Something to read, which covers the stage until it's closed.
-type Overlay = tree(Tree) | visits(VisitLog)
+type Overlay = tree(Tree) | visits(VisitLog) | album | wish_granted | welcome | help
 
 pub type App {
   pub readonly game: Game,
   pub readonly has_quit: Bool = false,
   stage: Stage = :arranging,
-  overlay: Overlay? = none,
+  // The last is on top.
+  overlays: List<Overlay> = [:welcome],
+  is_confirming_quit: Bool = false,
   // This outlives its stage, so that the cursor stays where it was from season to season.
   arranging: Arranging = Arranging.new(),
 }
@@ -28,19 +32,37 @@ pub type App {
 pub fn App.new(seed: Int) -> App { App { game: Game.new(seed) } }
 
 pub fn App.press(edit self, key: Key) {
+  if replace(edit @is_confirming_quit, false) {
+    @has_quit = key is :char('y' | 'Y')
+    return
+  }
+
   match key {
-    :char('q') => @has_quit = true
-    :char('v') => @overlay = :visits(@open_visit_log())
-    _ if @overlay is not none => @press_in_overlay(key)
-    :char('t') => if @pointed_pot() is some(pot) { @overlay = :tree(Tree.new(@game.pots[pot])) }
-    else => @press_in_stage(key)
+    :char('q') => @is_confirming_quit = true
+    :char('?') => @open(:help)
+    :char('t') => if @pointed_plant() is some(plant) { @open(:tree(Tree.new(plant))) }
+    :char('v') => @open(:visits(@visit_log()))
+    :char('w') => @open(:album)
+    _ if @overlays.is_empty() => @press_in_stage(key)
+    :escape | :enter => _ = @overlays.pop()
+    else => match edit @overlays[@overlays.size - 1] {
+      :tree(tree) => tree.press(@game.records, key)
+      :visits(log) => log.press(@game.records, key)
+      :album | :wish_granted | :welcome | :help => {}
+    }
   }
 }
 
+// Closes any other overlay of the same sort, so that they can't pile up.
+fn App.open(edit self, take overlay: Overlay) {
+  @overlays.retain(other => other.name != overlay.name)
+  @overlays.push(overlay)
+}
+
 // From a family tree, the log opens at the visit that set the selected plant's seed.
-fn App.open_visit_log(self) -> VisitLog {
+fn App.visit_log(self) -> VisitLog {
   records = @game.records
-  if @overlay is some(:tree(tree))
+  if @overlays.last() is some(:tree(tree))
       and records.origin_of(tree.selected_plant(records)) is some(seed) {
     return VisitLog { selected: seed.delivery }
   }
@@ -48,21 +70,16 @@ fn App.open_visit_log(self) -> VisitLog {
   VisitLog.at_latest(records)
 }
 
-fn App.pointed_pot(self) -> Pot? {
-  match @stage {
-    :arranging => @arranging.pointed_pot(@game)
-    :blooming(blooming) => blooming.selected
-    :flying(_) | :sowing(_) => none
-  }
-}
+fn App.pointed_plant(self) -> PlantId? {
+  if @overlays.last() is some(:wish_granted) { return @game.records.first_of(genes.wish) }
 
-fn App.press_in_overlay(edit self, key: Key) {
-  match edit @overlay {
-    _ if key is :escape | :enter => @overlay = none
-    some(:tree(tree)) => tree.press(@game.records, key)
-    some(:visits(log)) => log.press(@game.records, key)
-    none => {}
+  pot = match @stage {
+    :arranging => try @arranging.pointed_pot(@game)
+    :blooming(blooming) => blooming.selected
+    :flying(_) | :sowing(_) => return none
   }
+
+  @game.pots[pot]
 }
 
 fn App.press_in_stage(edit self, key: Key) {
@@ -77,13 +94,14 @@ fn App.press_in_stage(edit self, key: Key) {
       first_new = @game.records.plants.size
       @game.next_season()
       @stage = :blooming(Blooming.new(@game, first_new))
+      if @game.wish_season == @game.season { @open(:wish_granted) }
     }
     :blooming(_) if key is :enter | :escape => @stage = :arranging
     :blooming(blooming) => blooming.press(key)
   }
 }
 
-pub fn App.is_animating(self) -> Bool { @stage is :flying(_) and @overlay is none }
+pub fn App.is_animating(self) -> Bool { @stage is :flying(_) and @overlays.is_empty() }
 
 pub fn App.tick(edit self) {
   if edit @stage is :flying(flying) and flying.advance(@game) { @stage = :sowing(Sowing.new()) }
@@ -91,12 +109,17 @@ pub fn App.tick(edit self) {
 
 pub fn App.draw(self) -> Sheet {
   var page = Sheet.new()
-  match @overlay {
+  match @overlays.last() {
     some(:tree(tree)) => tree.draw(@game, edit page)
     some(:visits(log)) => log.draw(@game, edit page)
+    some(:album) => pages.album(@game, edit page)
+    some(:wish_granted) => pages.wish_granted(@game, edit page)
+    some(:welcome) => pages.welcome(@game, edit page)
+    some(:help) => pages.help(@game, edit page)
     none => @draw_stage(edit page)
   }
 
+  if @is_confirming_quit { pages.confirm_quit(edit page) }
   page
 }
 

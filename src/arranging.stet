@@ -1,5 +1,6 @@
 // The screen on which the gardener moves pots, perches and feeders.
 import extra/tui { Key }
+import ./advice
 import ./birds { Hour }
 import ./forecast
 import ./game { Game }
@@ -78,6 +79,7 @@ pub fn Arranging.draw(self, game: Game, edit page: Sheet) {
   lawn.paint_things(edit page, layout, blooms)
   forecast.paint_birds(edit page, layout, blooms, day, @hour)
 
+  page.write(1, 22, advice.for_garden(blooms, day, @pointed_pot(game)), sheet.gold)
   sidebar.paint_thing(edit page, game, layout, pointed_at, @hour)
   sidebar.paint_seeds(edit page, blooms, rounds.crosses(day), pointed_at)
 
@@ -88,6 +90,7 @@ pub fn Arranging.draw(self, game: Game, edit page: Sheet) {
       ("1-3", "hour"),
       ("Enter", "fly"),
       ("t", "tree"),
+      ("?", "help"),
     ])
   } else {
     page.keys([("←↑↓→ A-L Tab", "carry"), ("Space", "put down, or swap"), ("Esc", "put back")])

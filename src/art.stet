@@ -62,7 +62,7 @@ table portrait(length: genes.Length) -> [Str; 12] {
     "...........",
     "...........",
     "...y.y.y...",
-    "P.PPPPPPP.P",
+    ".P.PPPPP.P.",
     ".PPPPPPPPP.",
     "..pPPPPPp..",
     "...PPPPp...",
@@ -73,7 +73,7 @@ table portrait(length: genes.Length) -> [Str; 12] {
   ]
   :long   => [
     "...y.y.y...",
-    "P.PPPPPPP.P",
+    ".P.PPPPP.P.",
     ".PPPPPPPPP.",
     "..pPPPPPp..",
     "...PPPPp...",
@@ -92,28 +92,84 @@ fn shade(color: Color) -> Color {
   :rgb(red / 4 * 3, green / 4 * 3, blue / 4 * 3)
 }
 
-fn paint_of(pixel: u8, petals: Color) -> Color? {
+fn paint_of(pixel: u8, petals: Color, feathers: Color) -> Color? {
   match pixel {
     'P' => petals
     'p' => shade(petals)
     'y' => sheet.gold
     'G' => Color.rgb(84, 168, 88)
     'g' => Color.rgb(50, 118, 62)
+    'B' => feathers
+    'b' => shade(feathers)
+    'W' => Color.rgb(176, 190, 196)
+    'w' => Color.rgb(104, 120, 128)
+    'C' => Color.rgb(232, 228, 208)
+    'R' => Color.rgb(232, 56, 104)
+    'K' => sheet.paper
+    'k' => sheet.faint
     else => none
   }
 }
 
-fn paint_picture(edit page: Sheet, left: Int, top: Int, picture: [Str], petals: Color) {
+fn paint_picture(
+  edit page: Sheet,
+  left: Int,
+  top: Int,
+  picture: [Str],
+  petals: Color,
+  feathers: Color = sheet.ink,
+) {
   for row in 0..picture.size / 2 {
     for column, upper in picture[row * 2].bytes {
       lower = picture[row * 2 + 1][column]
-      page.pixels(left + column, top + row, paint_of(upper, petals), paint_of(lower, petals))
+      page.pixels(
+        left + column,
+        top + row,
+        paint_of(upper, petals, feathers),
+        paint_of(lower, petals, feathers),
+      )
     }
   }
 }
 
 pub fn paint_portrait(edit page: Sheet, left: Int, top: Int, kind: Kind) {
   paint_picture(edit page, left, top, portrait(kind.length()), petal(kind))
+}
+
+// A hummingbird at the long violet flower.
+const meeting: [Str; 28] = [
+  "...........www....................................................",
+  "...........wwww...................................................",
+  "...........wwww......................P............................",
+  ".WWWW.......wwww.....................PP...........................",
+  ".WWWWWW.....wwww......................PP..........................",
+  ".WWWWWWWW....wwww.....................PPP.........................",
+  "..WWWWWWWWW..wwww....BBBBB.........y..PPPPP.......................",
+  "...WWWWWWWWW..wwww..BBBBBBB.........yypPPPPPPPPPP........GG.......",
+  "....WWWWWWWWWWwwww..BBBBKBB...........pPPPPPPPPPPPPPPPPPGGGG......",
+  ".....WWWWWWWWWWwwwwBBBBBBBBkkkkkkkkkkkpPPPPPPPPPPPPPPPPPGGGGg.....",
+  ".......WWWWWWWWWwBBBBBBBRRR...........pPPPPPPPPpppppppppGGGGg.....",
+  "........WWWWWWbbbBBBBBBRRR..........yypPPPppppppp........GG.g...GG",
+  "..........WWWWbbbbBBBBR............y..PPPpp.................g..GGG",
+  "............WWbbbbbBBCR...............PPp....................g.GG.",
+  ".............BWbbbbBCCC...............Pp.....................gGG..",
+  ".............BBBbbbCCC...............pp......................GGG..",
+  "............BBBBBBCCCC...............p.......................GG...",
+  "............BBBBBBCCC...............................GGG......g....",
+  "............BBBBBCCC................................GGGGG....g....",
+  "...........BBBBBCCC..................................GGGGGG..g....",
+  "..........bBBBBBCC.....................................GGGGG.g....",
+  ".........bbbBBBB.........................................GGG.g....",
+  "........bbbbbb...............................................g....",
+  ".......bbbbbb......................................GGGG......g....",
+  "......bbbbbb........................................GGGGG....g....",
+  ".....bbb.bbb..........................................GGGGG.g.....",
+  "....b....bb.............................................GGGGg.....",
+  "............................................................g.....",
+]
+
+pub fn paint_meeting(edit page: Sheet, bird: Bird) {
+  paint_picture(edit page, 7, 1, meeting, petal(genes.wish), plumage(bird))
 }
 
 // A clay pot with its letter on it, three columns wide.

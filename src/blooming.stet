@@ -48,7 +48,12 @@ pub fn Blooming.draw(self, game: Game, edit page: Sheet) {
   )
   page.add(genes.wish.name(), art.petal(genes.wish))
   page.add(" needs.")
-  page.keys([("←↑↓→ A-L", "point"), ("t", "family tree"), ("Enter", "to the garden")])
+  page.keys([
+    ("←↑↓→ A-L", "point"),
+    ("t", "family tree"),
+    ("w", "album"),
+    ("Enter", "to the garden"),
+  ])
 }
 
 fn Blooming.paint_tile(self, edit page: Sheet, game: Game, pot: Pot) {

@@ -102,7 +102,7 @@ fn sow_well(edit game: Game) {
   blooms = game.blooms()
   var pots = List.filled_by(pot_count, pot => pot).sorted_by(pot => -blooms[pot].strength())
   kept = pots.first_items(3).map(pot => blooms[pot])
-  missing = Wild.all.filter(wild => not kept.any(kind => shares_a_gene(kind, wild.kind)))
+  missing = Wild.all.filter(wild => not kept.any(kind => kind.has_gene_of(wild)))
   packets = game.packets().sorted_by(packet => {
     if packet is :pod(a, b, _) { -promise(blooms[a], blooms[b]) } else { 0 }
   })
@@ -114,8 +114,6 @@ fn sow_well(edit game: Game) {
     }
   }
 }
-
-fn shares_a_gene(a: Kind, b: Kind) -> Bool { a.red * b.red + a.blue * b.blue + a.tube * b.tube > 0 }
 
 fn play_season(edit game: Game, edit rng: Rng, tries: Int) {
   arrange(edit game, edit rng, tries)

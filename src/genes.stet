@@ -53,6 +53,11 @@ pub fn Kind.name(self) -> Text { "{@length().name} {@color().name}" }
 // Counts the strong copies of all three genes. The wish has all six.
 pub fn Kind.strength(self) -> Int { @red + @blue + @tube }
 
+// Whether it has a strong copy of the gene that this wild plant brings.
+pub fn Kind.has_gene_of(self, wild: Wild) -> Bool {
+  @red * wild.kind.red + @blue * wild.kind.blue + @tube * wild.kind.tube > 0
+}
+
 pub fn all_kinds() -> List<Kind> {
   var kinds = List<Kind>()
   for tube in 0..3 {

@@ -11,8 +11,11 @@ pub const escape = "\x1b"
 
 pub data Player { app: App, session: ui.Session }
 
+// Starts in the garden, just past the welcome.
 pub fn Player.new(seed: Int = 1) -> Player {
-  Player { app: App.new(seed), session: ui.Session.new((80, 24)) }
+  var player = Player { app: App.new(seed), session: ui.Session.new((80, 24)) }
+  _ = player.press("\r")
+  player
 }
 
 // Types the keys, and returns the text on the screen.

@@ -75,7 +75,12 @@ pub fn Sowing.draw(self, game: Game, edit page: Sheet) {
     )
   }
 
-  page.keys([("↑↓", "choose"), ("A-L", "sow in that pot, or undo"), ("Enter", "let them grow")])
+  page.keys([
+    ("↑↓", "choose"),
+    ("A-L", "sow in that pot, or undo"),
+    ("Enter", "let them grow"),
+    ("?", "help"),
+  ])
 }
 
 fn paint_packet(edit page: Sheet, row: Int, game: Game, packet: Packet, is_selected: Bool) {

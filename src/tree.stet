@@ -85,7 +85,7 @@ pub fn Tree.draw(self, game: Game, edit page: Sheet) {
       page.write(0, row, "▸", gold)
     }
 
-    page.write(1, row, twig.branch, faint)
+    page.write(2, row, twig.branch, faint)
     art.add_flower(edit page, records.kind_of(twig.plant))
     page.add(" #{twig.plant + 1}", faint)
     if records.origin_of(twig.plant) is some(seed) {

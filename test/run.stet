@@ -1,6 +1,6 @@
 // Types into the built program, PROGRAM, on a terminal of its own, and checks what it draws.
 //
-// Keep this to starting, a key or two and quitting. Test whole screens with a ui.Session.
+// Keep this to one season. Test whole screens with a ui.Session.
 import exec
 import net
 import settings
@@ -29,10 +29,14 @@ fn main() {
   :started(child) = exec.start(program, options) else panic("it didn't start")
   terminal = Exec.stream(child, :input) else panic("it has no terminal")
   var screen = tui.Pane.new(80, 24, 0)
-  wait_for(terminal, edit screen, "Season 1")
-  terminal.add("a ".bytes)
-  wait_for(terminal, edit screen, "put down")
-  terminal.add("q".bytes)
+  wait_for(terminal, edit screen, "It doesn't exist yet")
+
+  // The flight has to end by itself, on the real clock.
+  terminal.add("\re b \r".bytes)
+  wait_for(terminal, edit screen, "Choose which seeds to sow")
+  terminal.add("a\rt".bytes)
+  wait_for(terminal, edit screen, "Ember brought the parents of #13 together")
+  terminal.add("qy".bytes)
 
   // Read to the end, since it can't end while the terminal's buffer is full.
   while tasks.limit_waits(10s, () => terminal.next()) is not none {}

@@ -1,0 +1,49 @@
+import random
+import ./player { Player, escape }
+
+test "quitting takes a y, and any other key only cancels it" {
+  var player = Player.new()
+  expect player.press("q").contains("The garden isn't saved")
+  expect not player.press("\r").contains("Quit?") and not player.app.game.has_flown
+  expect not player.app.has_quit
+  _ = player.press("qy")
+  expect player.session.has_quit()
+}
+
+test "help opens over any screen, and holds the birds still" {
+  var player = Player.new()
+  expect player.press("\r").contains("The birds are out") and player.app.is_animating()
+  expect player.press("?").contains("How it works") and not player.app.is_animating()
+  expect player.press(escape).contains("The birds are out")
+}
+
+// Enter and the pots' letters come up often, so that a run gets through several seasons.
+const keys: List<Key> = [
+  :enter,
+  :enter,
+  :enter,
+  :enter,
+  :escape,
+  :tab,
+  :up,
+  :down,
+  :left,
+  :right,
+  :home,
+  :page_down,
+]
+
+const letters = "abcdefghijkl   123tvw?qé"
+
+test "no keys can break a screen" (seed: Int) {
+  var app = App.new(seed), rng = random.new(seed)
+  for _ in 0..300 {
+    match rng.below(5) {
+      0 => app.tick()
+      1 | 2 => app.press(keys[rng.below(keys.size)])
+      else => app.press(:char(letters.char_list()[rng.below(letters.char_count())]))
+    }
+
+    expect app.draw() succeeds
+  }
+}

@@ -1,0 +1,150 @@
+// Screens that are only for reading.
+import ./art
+import ./game { Game }
+import ./genes
+import ./patches
+import ./rounds
+import ./sheet { Sheet, faint, gold }
+
+const text_left = 2
+
+pub fn welcome(game: Game, edit page: Sheet) {
+  page.heading("Bred by Hummingbirds", game.season)
+  art.paint_meeting(edit page, :jade)
+  page.write(text_left, 16, "You hope for a ")
+  page.add(genes.wish.name(), art.petal(genes.wish))
+  page.add(" flower. It doesn't exist yet.")
+  page.lines(text_left, 18, """
+    You have short scarlets, short blues and long whites, and you may not touch
+    their pollen. Only the hummingbirds can carry it. Move the pots, perches and
+    feeders to change their rounds, and then choose which seeds to sow.
+    """)
+  page.keys([("Enter", "begin"), ("?", "how it works"), ("q", "quit")])
+}
+
+pub fn help(game: Game, edit page: Sheet) {
+  page.heading("How it works", game.season)
+  sections = [
+    (
+      "Genes",
+      """
+        A seed gets one copy of red, blue and tube from each parent. A long
+        violet needs all six to be strong (●), which takes a few seasons.
+        """,
+    ),
+    (
+      "Pollen",
+      """
+        A bird carries pollen from one flower to its next, and sets a seed.
+        """,
+    ),
+    (
+      "Birds",
+      """
+        Ember can't reach into long flowers, and Needle skips short ones.
+        Jade likes them all. Ember picks a perch first, then Jade.
+        """,
+    ),
+    (
+      "Patches",
+      """
+        A bird defends all within {patches.reach} steps of a perch while the nectar
+        repays the chasing. Each pot or feeder draws an intruder, and the
+        farther from the perch, the more that costs. Nectar runs lower by
+        the hour. ■■○ is a bird that gives up its patch in the evening.
+        """,
+    ),
+    (
+      "Circuits",
+      """
+        A bird with no patch slips in from its gap in the hedge, and makes
+        {rounds.circuit_length} stops, each at the nearest bloom or feeder that's been neglected.
+        """,
+    ),
+    (
+      "A tip",
+      """
+        Set two parents and a feeder right beside a perch. If Ember takes
+        it and you wanted Jade, lure him to a richer one.
+        """,
+    ),
+  ]
+
+  var row = 2
+  for (title, text) in sections {
+    page.write(1, row, title, gold)
+    page.lines(11, row, text)
+    row += text.lines().size + 1
+  }
+
+  page.keys([
+    ("t", "a pot's tree"),
+    ("v", "visits"),
+    ("w", "album"),
+    ("q", "quit"),
+    ("Esc", "close"),
+  ])
+}
+
+// Shows the kinds of flower that have ever bloomed here, with a column for each color.
+pub fn album(game: Game, edit page: Sheet) {
+  kinds = genes.all_kinds()
+  found = kinds.filter(kind => game.records.first_of(kind) is not none)
+  page.heading("Album: {found.size} of {kinds.size} kinds", game.season)
+  for kind in kinds {
+    center = 6 + Int(kind.color()) * 17 / 2
+    top = 2 + kind.tube * 6
+    page.centered(center, 21, kind.color().name, art.petal(kind))
+    if found.has(kind) {
+      art.paint_portrait(edit page, center - 5, top, kind)
+    } else {
+      page.write(
+        center,
+        top + 3,
+        if kind == genes.wish { "☆" } else { "·" },
+        if kind == genes.wish { gold } else { faint },
+      )
+    }
+  }
+
+  page.keys([("Esc", "close")])
+}
+
+pub fn wish_granted(game: Game, edit page: Sheet) {
+  plant = game.records.first_of(genes.wish) else panic("this is shown once the wish has bloomed")
+  seed = game.records.origin_of(plant) else panic("the wish doesn't grow wild")
+  page.heading("Your wish has bloomed", game.season)
+  art.paint_meeting(edit page, seed.bird)
+
+  page.write(text_left, 16, "The world's first ")
+  page.add(genes.wish.name(), art.petal(genes.wish))
+  page.add(" has opened, in season {game.season}.")
+  page.write(text_left, 18, seed.bird.title, art.plumage(seed.bird))
+  page.add(" carried the pollen from a ")
+  for (parent, after) in [(seed.father, " to a "), (seed.mother, ".")] {
+    kind = game.records.kind_of(parent)
+    page.add(kind.name(), art.petal(kind))
+    page.add(after)
+  }
+
+  page.write(text_left, 19, verdict(game.season))
+  page.write(
+    text_left,
+    21,
+    "The garden goes on. There are 27 kinds of flower to find for the album.",
+    faint,
+  )
+  page.keys([("t", "its family tree"), ("w", "album"), ("Enter", "go on")])
+}
+
+// In trials, careful arranging took about 6 seasons, and none at all about 9.
+table verdict(season: Int) -> Str {
+  0..=5 => "Hardly anyone does it so soon. You think like a hummingbird."
+  6..=7 => "That was well arranged. With luck, it can be done by season 5."
+  else  => "Your patience paid. With richer patches, it can be done by season 6."
+}
+
+pub fn confirm_quit(edit page: Sheet) {
+  page.write(0, sheet.rows - 1, " ".repeat(sheet.columns))
+  page.keys([("Quit? The garden isn't saved.", ""), ("y", "quit"), ("Any other key", "stay")])
+}

@@ -1,0 +1,63 @@
+import ./garden { pot_count, pot_letter }
+import ./genes { Wild }
+import ./player { Player, down, escape, line_with, up }
+
+// Never moves anything, keeps the three strongest plants, and sows from the top of the list. It
+// takes a cutting for any gene that those three lack, or it would soon lose one.
+fn play_until_wish() -> Player {
+  var player = Player.new()
+  for _ in 0..30 {
+    blooms = player.app.game.blooms()
+    pots = List.filled_by(pot_count, at => at).sorted_by(at => -blooms[at].strength())
+    _ = player.press("\r\r")
+    for pot in pots[3..] {
+      while player.press("{pot_letter(pot)}").contains("That pod is empty") {
+        _ = player.press(down)
+      }
+    }
+
+    _ = player.press(down.repeat(40))
+    for index, wild in reverse Wild.all {
+      if not pots[..3].any(kept => blooms[kept].has_gene_of(wild)) {
+        _ = player.press("{pot_letter(pots[3 + index])}")
+      }
+
+      _ = player.press(up)
+    }
+
+    if player.press("\r").contains("Your wish has bloomed") { return player }
+    expect not player.app.game.blooms().has(genes.wish)
+    _ = player.press("\r")
+  }
+
+  panic("the wish never bloomed")
+}
+
+test "the wish is celebrated once, with its bird, and leads to its family tree" {
+  var player = play_until_wish()
+  screen = player.press("")
+  expect screen.contains("first long violet has opened, in season {player.app.game.season}.")
+  bird = line_with(screen, "carried the pollen").cut(' ').0
+
+  root = line_with(player.press("t"), "▸")
+  expect root.starts_with("▸ ══✿ long violet") and root.contains("bred by {bird}")
+  expect player.press(escape).contains("Your wish has bloomed")
+  expect player.press("\r").contains("has 6 of the 6")
+  expect player.press("\r\r\r\r\r").contains("In bloom")
+}
+
+test "the album counts every kind that has bloomed, even one that's gone" {
+  var player = Player.new()
+  expect player.press("w").contains("Album: 3 of 27 kinds")
+
+  player = Player.in_bloom()
+  expect player.press("\r\r\r{down.repeat(30)}ab\rw").contains("Album: 4 of 27 kinds")
+  expect not player.app.game.blooms().any(kind => kind.color() is :lilac)
+}
+
+test "closing a page uncovers the one before it, and pages don't pile up" {
+  var player = Player.new()
+  expect player.press("twwvwv{escape}").contains("Album")
+  expect player.press(escape).contains("Family tree")
+  expect player.press(escape).contains("Today's seeds")
+}
