@@ -8,6 +8,13 @@ fn after_first_cross() -> Game {
 
 const scarlet_and_blue = Packet.pod(2, 4, :ember)
 
+test "the garden starts with four of each wild plant, and none is the wish" {
+  blooms = Game.new(1).blooms()
+  for wild in Wild.all {
+    expect wild.kind != genes.wish and blooms.count(kind => kind == wild.kind) == 4
+  }
+}
+
 test "left alone, the birds only cross like with like" {
   var game = Game.new(1)
   game.fly()
@@ -36,6 +43,13 @@ test "a pod runs out, and gets a seed back when a sowing is undone or replaced" 
   expect game.seeds_left(scarlet_and_blue) == 2 and game.sown_in(0) is none
 }
 
+fn planned_visits(game: Game) -> List<Visit> {
+  game.day().flat_map(round => round.flights.flat_map(flight => flight.stops.filter_map(stop => {
+    :pot(pot) = stop.thing else return none
+    Visit { season: game.season, hour: round.hour, bird: flight.bird, plant: game.pots[pot] }
+  })))
+}
+
 type Step = move(Thing, Cell) | sow(Pot, u8) | unsow(Pot) | advance
 
 test "whatever the gardener does, the seeds are the forecast's, and none is lost or doubled" (
@@ -57,8 +71,9 @@ test "whatever the gardener does, the seeds are the forecast's, and none is lost
       }
       :advance => {
         forecast = rounds.crosses(game.day())
-        before = game.records.seeds.size
+        (before, visits_before) = (game.records.seeds.size, game.records.visits.size)
         game.fly()
+        expect game.records.visits[visits_before..] == planned_visits(game)
         gathered = forecast.size
         expect game.records.seeds[before..].map(set => (set.mother, set.father, set.bird))
           == forecast.map(cross => (game.pots[cross.mother], game.pots[cross.father], cross.bird))

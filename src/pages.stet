@@ -93,7 +93,7 @@ pub fn album(game: Game, edit page: Sheet) {
   page.heading("Album: {found.size} of {kinds.size} kinds", game.season)
   for kind in kinds {
     center = 6 + Int(kind.color()) * 17 / 2
-    top = 2 + kind.tube * 6
+    top = [1, 7, 14][kind.tube]
     page.centered(center, 21, kind.color().name, art.petal(kind))
     if found.has(kind) {
       art.paint_portrait(edit page, center - 5, top, kind)

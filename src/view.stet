@@ -17,7 +17,9 @@ pub fn show(edit app: App) {
 
   ui.with_size((columns, rows) => {
     if columns < sheet.columns or rows < sheet.rows {
-      ui.text("The garden needs a window of {sheet.columns} columns by {sheet.rows} rows.")
+      ui.text(
+        "The garden needs a window of {sheet.columns} columns by {sheet.rows} rows. Ctrl-C quits."
+      )
     } else {
       ui.canvas((edit frame) => app.draw().show(edit frame))
     }

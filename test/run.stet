@@ -1,6 +1,6 @@
 // Types into the built program, PROGRAM, on a terminal of its own, and checks what it draws.
 //
-// Keep this to one season. Test whole screens with a ui.Session.
+// Keep this to what needs the real clock or the real speed. Test whole screens with a ui.Session.
 import exec
 import net
 import settings
@@ -36,6 +36,15 @@ fn main() {
   wait_for(terminal, edit screen, "Choose which seeds to sow")
   terminal.add("a\rt".bytes)
   wait_for(terminal, edit screen, "Ember brought the parents of #13 together")
+
+  // A very long game still keeps up with the keys. The Escs close whatever is open.
+  for season in 3..=1000 {
+    terminal.add("\x1b\x1b\r\rabc\r".bytes)
+    wait_for(terminal, edit screen, "Season {season}")
+  }
+
+  terminal.add("v".bytes)
+  wait_for(terminal, edit screen, "Recorded visits")
   terminal.add("qy".bytes)
 
   // Read to the end, since it can't end while the terminal's buffer is full.
