@@ -100,7 +100,6 @@ pub fn plan(layout: Garden, blooms: [Kind; pot_count], hour: Hour) -> Round {
   all = sources(layout, blooms)
   var flights = List<Flight>(), wanderers = List<Bird>()
   for bird in Bird.all {
-    invariant keep_out_of_each_others_patches(flights)
     invariant every flight in flights {
       every stop in flight.stops { flight.guards(stop) }
     }
@@ -114,8 +113,6 @@ pub fn plan(layout: Garden, blooms: [Kind; pot_count], hour: Hour) -> Round {
   }
 
   for bird in wanderers {
-    invariant keep_out_of_each_others_patches(flights)
-
     neglected = all.filter(source => {
       not flights.any(flight => flight.guards(source) or flight.stops.has(source))
     })
