@@ -1,6 +1,5 @@
 // The turn of the seasons. In each, the gardener arranges the garden, the birds fly for a day, and
 // the gardener sows some of the seeds. Those all bloom together as the next season begins.
-import arrays
 import random { Rng }
 import ./birds { Bird }
 import ./garden { Cell, Garden, Pot, Thing, pot_count }
@@ -51,7 +50,9 @@ pub fn Game.new(seed: Int) -> Game {
 pub fn Game.bloom(self, pot: Pot) -> Kind { @records.kind_of(@pots[pot]) }
 
 pub fn Game.blooms(self) -> [Kind; pot_count] {
-  arrays.map(@pots, plant => @records.kind_of(plant))
+  var kinds = [@bloom(0); pot_count]
+  for pot in 1..pot_count { kinds[pot] = @bloom(pot) }
+  kinds
 }
 
 pub fn Game.day(self) -> List<Round> { rounds.plan_day(@layout, @blooms()) }
