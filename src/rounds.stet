@@ -74,11 +74,12 @@ pub fn Flight.guards(self, source: Source) -> Bool {
   @patch is some(patch) and patch.sources.has(source)
 }
 
+// This doesn't call `guards`, so that a slip there can't change the rule as well.
 spec fn keep_out_of_each_others_patches(flights: [Flight]) -> Bool {
   every i, flight in flights {
     every j, other in flights {
-      if i != j {
-        every stop in flight.stops { not other.guards(stop) }
+      if i != j and other.patch is some(patch) {
+        every stop in flight.stops { not patch.sources.has(stop) }
       }
     }
   }
