@@ -37,7 +37,9 @@
 **Routes and pollen**
 - A defender visits all that it can drink from in its patch. Any other bird makes up to three stops
   from its gap in the hedge, at what's neither guarded nor already drunk in that round.
-- Each stop is the nearest to the last. In a tie, the earlier letter wins, and feeders come last.
+- Each stop is the nearest to the last, and the first is the nearest to the bird's perch or gap.
+  That's measured in a straight line, not in steps. In a tie, the earlier letter wins, and feeders
+  come last.
 - A bird carries only its last flower's pollen. That lasts past a feeder and into the next round,
   even into a patch that the bird has just taken, but not into the next season.
 - A visit with another plant's pollen sets one seed. A plant's own pollen sets none.

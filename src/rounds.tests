@@ -31,6 +31,21 @@ test "a circuit goes from the bird's roost to the nearest neglected blooms" {
   expect things(round.flight_of(:needle)) == [:pot(5), :pot(4), :pot(3)]
 }
 
+test "the nearest stop is measured in a straight line, and not in steps" {
+  // Both pots are one step from the perch, but A's step is a diagonal one.
+  var layout = corner_garden()
+  layout.move(:pot(1), Cell { column: 3, row: 2 })
+  round = plan(layout, [scarlet; pot_count], :morning)
+  expect things(round.flight_of(:ember)) == [:pot(1), :pot(0)]
+}
+
+test "of stops that are equally near, the earlier letter comes first, and a feeder last" {
+  var layout = corner_garden()
+  layout.move(:feeder(0), Cell { column: 1, row: 3 })
+  round = plan(layout, [scarlet; pot_count], :morning)
+  expect things(round.flight_of(:ember)) == [:pot(0), :pot(1), :feeder(0)]
+}
+
 test "Ember hoards long flowers that he can't drink from, until a richer patch lures him off" {
   var layout = corner_garden()
   layout.move(:feeder(0), Cell { column: 2, row: 1 })
