@@ -1,5 +1,7 @@
+import random { Rng }
 import ./garden { Thing }
 import ./genes { Wild }
+import ./plain_birds { Offer, Outing, Scene }
 
 const scarlet = Wild.scarlet.kind
 const white = Wild.white.kind
@@ -114,4 +116,68 @@ test "in any garden, a defended patch is all that's free near its perch, and it 
     expect size == patch.sources.size and nectar == patch.nectar(bird, hour)
     expect nectar >= steps * [2, 3, 4][Int(bird)]
   }
+}
+
+test "a bird defends whichever perch is beside the flowers" {
+  perch: garden.Perch = each(0..3)
+  var layout = corner_garden()
+  layout.move(:perch(perch), layout.cell_of(:perch(0)))
+  expect plan(layout, [scarlet; pot_count], :morning).flight_of(:ember).patch?.perch == perch
+}
+
+// Scatters everything over some of the garden's columns. The fewer those are, the more the patches
+// overlap.
+fn draw_scene(edit rng: Rng) -> Scene {
+  columns = 3 + rng.below(garden.width - 2)
+  first = rng.below(garden.width - columns + 1)
+  var cells = garden.all_cells().filter(cell => first <= cell.column < first + columns)
+  rng.shuffle(edit cells)
+
+  var layout = Garden.new(), blooms = [scarlet; pot_count]
+  for index, thing in garden.all_things() { layout.move(thing, cells[index]) }
+  for edit kind in blooms { kind.tube = rng.below(3) }
+  Scene { layout, blooms, hour: Hour.all[rng.below(3)] }
+}
+
+fn things_in(patch: Patch) -> List<Thing> { patch.sources.map(source => source.thing) }
+
+fn outing_of(flight: Flight) -> Outing {
+  guarded = flight.patch.map(things_in) else []
+  Outing { bird: flight.bird, perch: flight.patch?.perch, guarded, stops: things(flight) }
+}
+
+fn expect_plain_round(scene: Scene) {
+  round = plan_day(scene.layout, scene.blooms)[Int(scene.hour)]
+  outings = scene.outings()
+  expect round.flights.map(outing_of).sorted_by(outing => Int(outing.bird)) == outings
+
+  for turn, bird in Bird.all {
+    offers = scene.offers(bird, outings[..turn]).filter(offer => offer.nectar > 0)
+    shown = round.best_offer(scene.layout, scene.blooms, bird).map(patch => Offer {
+      perch: patch.perch,
+      things: things_in(patch),
+      nectar: patch.nectar(bird, scene.hour),
+      cost: patch.cost(bird),
+    })
+
+    expect shown == plain_birds.best_of(offers)
+  }
+}
+
+test "in any garden, the birds and their best offers are those of the plain rules" (seed: Int) {
+  var rng = random.new(seed)
+  expect_plain_round(draw_scene(edit rng))
+}
+
+test "the plain rules are followed with each bird on each perch, and with 0 to 3 defenders" {
+  var rng = random.new(1), held = Set<(Bird, Int)>(), defender_counts = Set<Int>()
+  for _ in 0..3000 {
+    scene = draw_scene(edit rng)
+    expect_plain_round(scene)
+    defenders = scene.outings().filter_map(outing => (outing.bird, Int(try outing.perch)))
+    held.extend(defenders)
+    defender_counts.add(defenders.size)
+  }
+
+  expect held.size == 9 and defender_counts.size == 4
 }
