@@ -20,6 +20,12 @@ type Slot = Int where 0 <= it < thing_count
 
 // Counts the steps between two cells, where a step may be diagonal.
 pub fn Cell.steps_to(self, other: Cell) -> Int {
+  // Some number of steps reaches a whole square of cells, and no others.
+  claim every steps: Int {
+    (result <= steps)
+      == (-steps <= @column - other.column <= steps and -steps <= @row - other.row <= steps)
+  }
+
   max((@column - other.column).abs(), (@row - other.row).abs())
 }
 

@@ -33,14 +33,20 @@ pub fn Patch.cost(self, bird: Bird) -> Int {
 
 pub fn Patch.surplus(self, bird: Bird, hour: Hour) -> Int { @nectar(bird, hour) - @cost(bird) }
 
-// The rule that claims hold the birds to. It does its own sums, so that it checks those above.
-pub spec fn repays(patch: Patch, bird: Bird, hour: Hour) -> Bool {
-  drunk = patch.sources.sum(source => {
+// What a bird would have left if it defended these sources from a perch at `center`. This does its
+// own sums, so that it checks those above.
+pub spec fn gain(center: Cell, sources: [Source], bird: Bird, hour: Hour) -> Int {
+  drunk = sources.sum(source => {
     if bird.can_drink(source.food) { source.food.nectar(hour) } else { 0 }
   })
 
-  steps = 2 + patch.sources.sum(source => patch.center.steps_to(source.cell))
-  drunk >= bird.effort * steps
+  steps = 2 + sources.sum(source => center.steps_to(source.cell))
+  drunk - bird.effort * steps
+}
+
+// The rule that claims hold the birds to.
+pub spec fn repays(patch: Patch, bird: Bird, hour: Hour) -> Bool {
+  gain(patch.center, patch.sources, bird, hour) >= 0
 }
 
 // Returns the patch on offer that leaves the bird best off, even at a loss. The first wins a tie.
@@ -51,6 +57,12 @@ pub fn best_patch(bird: Bird, hour: Hour, offered: [Patch]) -> Patch? {
 // Returns the patch that the bird defends in this round, or none if it would rather fly a circuit.
 pub fn choose(bird: Bird, hour: Hour, offered: [Patch]) -> Patch? {
   claim if result is some(patch) { offered.has(patch) and repays(patch, bird, hour) }
+  claim if result is some(patch) {
+    every other in offered {
+      gain(other.center, other.sources, bird, hour) <= gain(patch.center, patch.sources, bird, hour)
+    }
+  }
+
   claim if result is none {
     every patch in offered { not repays(patch, bird, hour) }
   }

@@ -1,8 +1,8 @@
 // Where each bird goes in a day. There's no chance in it, so the screen can show it beforehand.
 import ./birds { Bird, Hour, Source }
-import ./garden { Cell, Garden, Pot, feeder_count, perch_count, pot_count }
+import ./garden { Cell, Garden, Perch, Pot, feeder_count, perch_count, pot_count }
 import ./genes { Kind }
-import ./patches { Patch, repays }
+import ./patches { Patch, gain, repays }
 
 // The most stops that a bird with no patch makes in one round.
 pub const circuit_length = 3
@@ -16,6 +16,16 @@ pub data Round { hour: Hour, flights: List<Flight> }
 pub data Cross { mother: Pot, father: Pot, bird: Bird }
 
 pub fn sources(layout: Garden, blooms: [Kind; pot_count]) -> List<Source> {
+  // It has each pot and each feeder once, where that stands and with what it holds.
+  claim result.size == pot_count + feeder_count
+  claim every index, source in result {
+    source.cell == layout.cell_of(source.thing) and match source.thing {
+      :pot(pot) => index == pot and source.food == :bloom(blooms[pot].length())
+      :feeder(feeder) => index == pot_count + feeder and source.food == :syrup
+      :perch(_) => false
+    }
+  }
+
   var found = List<Source>()
   for pot, kind in blooms {
     found.push(Source {
@@ -51,6 +61,26 @@ fn tour(bird: Bird, start: Cell, within_reach: [Source], max_stops: Size) -> Lis
   stops
 }
 
+// What stands within two steps of a cell, and isn't in the patch of a bird that's ahead.
+spec fn unguarded_near(center: Cell, all: [Source], ahead: [Flight]) -> [Source] {
+  all
+    .filter(source => not any flight in ahead {
+      flight.patch is some(patch) and patch.sources.has(source)
+    })
+    .filter(source => center.steps_to(source.cell) <= 2)
+}
+
+spec fn is_free(perch: Int, ahead: [Flight]) -> Bool {
+  not any flight in ahead { flight.patch is some(patch) and patch.perch == perch }
+}
+
+// The patch is around a free perch, and is exactly what stands unguarded there.
+spec fn is_real(patch: Patch, layout: Garden, all: [Source], ahead: [Flight]) -> Bool {
+  is_free(patch.perch, ahead)
+    and patch.center == layout.cell_of(:perch(patch.perch))
+    and patch.sources == unguarded_near(patch.center, all, ahead)
+}
+
 // The patches that a bird could still take, after those ahead of it in the pecking order.
 fn patches_left(layout: Garden, all: [Source], ahead: [Flight]) -> List<Patch> {
   claim every patch in result {
@@ -59,9 +89,18 @@ fn patches_left(layout: Garden, all: [Source], ahead: [Flight]) -> List<Patch> {
     }
   }
 
+  claim every patch in result { is_real(patch, layout, all, ahead) }
+  claim every perch in 0..perch_count {
+    if is_free(perch, ahead) {
+      any patch in result { patch.perch == perch }
+    }
+  }
+
   unguarded = all.filter(source => not ahead.any(flight => flight.guards(source)))
   var offered = List<Patch>()
   for perch in 0..perch_count {
+    invariant every patch in offered { is_real(patch, layout, all, ahead) }
+
     if not ahead.any(flight => flight.patch?.perch == perch) {
       offered.push(patches.patch_at(layout, perch, unguarded))
     }
@@ -85,6 +124,51 @@ spec fn keep_out_of_each_others_patches(flights: [Flight]) -> Bool {
   }
 }
 
+// The flights of the defenders that come before this bird in the pecking order.
+spec fn ahead_of(bird: Bird, flights: [Flight]) -> [Flight] {
+  flights.filter(flight => Int(flight.bird) < Int(bird) and flight.patch is not none)
+}
+
+// A bird takes a real patch that pays, and no free perch would leave it more. It takes none only if
+// no free perch would pay.
+spec fn is_best_choice(
+  choice: Patch?,
+  bird: Bird,
+  hour: Hour,
+  layout: Garden,
+  all: [Source],
+  ahead: [Flight],
+) -> Bool {
+  opaque
+  if choice is some(patch)
+      and not (is_real(patch, layout, all, ahead) and repays(patch, bird, hour)) {
+    return false
+  }
+
+  every perch: Perch {
+    center = layout.cell_of(:perch(perch))
+    there = gain(center, unguarded_near(center, all, ahead), bird, hour)
+    if is_free(perch, ahead) {
+      match choice {
+        some(patch) => there <= gain(patch.center, patch.sources, bird, hour)
+        none => there < 0
+      }
+    }
+  }
+}
+
+spec fn all_choose_best(flights: [Flight], hour: Hour, layout: Garden, all: [Source]) -> Bool {
+  every flight in flights {
+    is_best_choice(flight.patch, flight.bird, hour, layout, all, ahead_of(flight.bird, flights))
+  }
+}
+
+fn pick_patch(bird: Bird, hour: Hour, layout: Garden, all: [Source], ahead: [Flight]) -> Patch? {
+  claim is_best_choice(result, bird, hour, layout, all, ahead)
+
+  patches.choose(bird, hour, patches_left(layout, all, ahead))
+}
+
 // Plans one round. The birds pick patches in pecking order, and then those that have none slip
 // along circuits of whatever is neither guarded nor already drunk.
 pub fn plan(layout: Garden, blooms: [Kind; pot_count], hour: Hour) -> Round {
@@ -93,6 +177,10 @@ pub fn plan(layout: Garden, blooms: [Kind; pot_count], hour: Hour) -> Round {
     if flight.patch is some(patch) { repays(patch, flight.bird, hour) }
   }
 
+  // Every bird flies once, and its choice is judged by what really stands in the garden.
+  claim every bird: Bird { result.flights.count(flight => flight.bird == bird) == 1 }
+  claim all_choose_best(result.flights, hour, layout, sources(layout, blooms))
+
   claim keep_out_of_each_others_patches(result.flights)
   claim every flight in result.flights {
     every stop in flight.stops { flight.bird.can_drink(stop.food) }
@@ -100,12 +188,26 @@ pub fn plan(layout: Garden, blooms: [Kind; pot_count], hour: Hour) -> Round {
 
   all = sources(layout, blooms)
   var flights = List<Flight>(), wanderers = List<Bird>()
-  for bird in Bird.all {
+  for turn, bird in Bird.all {
+    invariant every flight in flights { Int(flight.bird) < turn and flight.patch is not none }
+    invariant every other in wanderers { Int(other) < turn }
+    invariant every other: Bird {
+      flights.count(flight => flight.bird == other) + wanderers.count_of(other)
+        == if Int(other) < turn { 1 } else { 0 }
+    }
+
+    invariant keep_out_of_each_others_patches(flights)
+    invariant all_choose_best(flights, hour, layout, all)
+    invariant every other in wanderers {
+      is_best_choice(none, other, hour, layout, all, ahead_of(other, flights))
+    }
+
     invariant every flight in flights {
       every stop in flight.stops { flight.guards(stop) }
     }
 
-    if patches.choose(bird, hour, patches_left(layout, all, flights)) is some(patch) {
+    prove ahead_of(bird, flights) == flights
+    if pick_patch(bird, hour, layout, all, flights) is some(patch) {
       stops = tour(bird, patch.center, patch.sources, patch.sources.size)
       flights.push(Flight { bird, patch, stops })
     } else {
@@ -113,7 +215,17 @@ pub fn plan(layout: Garden, blooms: [Kind; pot_count], hour: Hour) -> Round {
     }
   }
 
-  for bird in wanderers {
+  for turn, bird in wanderers {
+    invariant every other: Bird {
+      flights.count(flight => flight.bird == other) + wanderers[turn..].count_of(other) == 1
+    }
+
+    invariant keep_out_of_each_others_patches(flights)
+    invariant all_choose_best(flights, hour, layout, all)
+    invariant every other in wanderers {
+      is_best_choice(none, other, hour, layout, all, ahead_of(other, flights))
+    }
+
     neglected = all.filter(source => {
       not flights.any(flight => flight.guards(source) or flight.stops.has(source))
     })
@@ -129,6 +241,9 @@ pub fn plan(layout: Garden, blooms: [Kind; pot_count], hour: Hour) -> Round {
 }
 
 pub fn plan_day(layout: Garden, blooms: [Kind; pot_count]) -> List<Round> {
+  claim result.size == 3
+  claim every hour: Hour { result[Int(hour)] == plan(layout, blooms, hour) }
+
   Hour.all.map(hour => plan(layout, blooms, hour))
 }
 
