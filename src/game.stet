@@ -4,7 +4,7 @@ import random { Rng }
 import ./birds { Bird }
 import ./garden { Cell, Garden, Pot, Thing, pot_count }
 import ./genes { Kind, Wild }
-import ./records { PlantId, Records, SeedId, Visit }
+import ./records { PlantId, Records, Seed, SeedId, Visit }
 import ./rounds { Cross, Round }
 
 // What the gardener can sow from. A pod has the seeds of one bird's crosses between two pots, in
@@ -24,8 +24,38 @@ pub fn Packet.rank(self, blooms: [Kind; pot_count]) -> (Int, Int) {
   (missing, -a.strength() - b.strength())
 }
 
+type Tin = Map<Packet, List<SeedId>>
+
 // `seed` is none for a cutting.
 type Sowing { packet: Packet, seed: SeedId? }
+
+// The seed's parents are the plants in the pod's two pots, and its bird is the pod's.
+spec fn belongs_in(seed: Seed, packet: Packet, pots: [PlantId; pot_count]) -> Bool {
+  packet is :pod(first, second, bird)
+    and seed.bird == bird
+    and ((seed.mother == pots[first] and seed.father == pots[second])
+      or (seed.mother == pots[second] and seed.father == pots[first]))
+}
+
+// The seed is one of this pod's, and hasn't grown yet.
+spec fn can_grow(id: SeedId, packet: Packet, records: Records, pots: [PlantId; pot_count]) -> Bool {
+  id < records.seeds.size
+    and belongs_in(records.seeds[id], packet, pots)
+    and every plant in records.plants { plant.seed != id }
+}
+
+spec fn is_sound(sowing: Sowing, records: Records, pots: [PlantId; pot_count]) -> Bool {
+  match sowing.seed {
+    some(id) => can_grow(id, sowing.packet, records, pots)
+    none => sowing.packet is :cutting(_)
+  }
+}
+
+spec fn copies_in(tin: Tin, id: SeedId) -> Int { tin.values().sum(ids => ids.count_of(id)) }
+
+spec fn copies_held(tin: Tin, sown: [Sowing?], id: SeedId) -> Int {
+  copies_in(tin, id) + sown.count(sowing => sowing?.seed == id)
+}
 
 pub type Game {
   pub readonly season: Int = 1,
@@ -36,10 +66,23 @@ pub type Game {
   // The season in which the wish first bloomed.
   pub readonly wish_season: Int? = none,
   // This season's seeds that haven't been sown.
-  tin: Map<Packet, List<SeedId>> = Map(),
+  tin: Tin = Map(),
   sown: [Sowing?; pot_count] = [none; pot_count],
   rng: Rng,
 }
+  // Each seed that the gardener holds, in the tin or in a pot, is what its pod says and can grow.
+  claim every packet, ids in @tin {
+    every id in ids { can_grow(id, packet, @records, @pots) }
+  }
+  claim every pot in 0..pot_count {
+    if @sown[pot] is some(sowing) { is_sound(sowing, @records, @pots) }
+  }
+  // No seed is in two places.
+  claim every id: SeedId { copies_held(@tin, @sown, id) <= 1 }
+  // No seed keeps until the next season.
+  claim if not @has_flown {
+    @tin.is_empty() and every sowing in @sown { sowing is none }
+  }
 
 pub fn Game.new(seed: Int) -> Game {
   var records = Records.new(), pots: [PlantId; pot_count] = [0; pot_count]
@@ -71,6 +114,11 @@ pub fn pod_of(cross: Cross) -> Packet {
 pub fn Game.fly(edit self) {
   require not @has_flown
 
+  // The gardener gets each of the day's seeds, and no other.
+  claim every id: SeedId {
+    copies_in(@tin, id) == Int((old self).records.seeds.size <= id < @records.seeds.size)
+  }
+
   first_seed = @records.seeds.size
   for round in @day() {
     for flight in round.flights {
@@ -82,17 +130,40 @@ pub fn Game.fly(edit self) {
     }
   }
 
-  for id in first_seed..@records.seeds.size {
-    seed = @records.seeds[id]
-    cross = Cross { mother: @pot_of(seed.mother), father: @pot_of(seed.father), bird: seed.bird }
-    @tin.get_or_insert(pod_of(cross), []).push(id)
-  }
-
+  @tin = gather(@records.seeds, first_seed, @pots)
   @has_flown = true
 }
 
-fn Game.pot_of(self, plant: PlantId) -> Pot {
-  @pots.find(plant) else panic("the birds only visit plants that are in pots")
+// Sorts the seeds from `first` on into their pods.
+fn gather(seeds: [Seed], first: SeedId, pots: [PlantId; pot_count]) -> Tin {
+  require first <= seeds.size
+  claim every packet, ids in result {
+    every id in ids {
+      first <= id < seeds.size and belongs_in(seeds[id], packet, pots)
+    }
+  }
+
+  claim every id: SeedId { copies_in(result, id) == Int(first <= id < seeds.size) }
+
+  var tin: Tin = Map()
+  for id in first..seeds.size {
+    invariant every other: SeedId { copies_in(tin, other) == Int(first <= other < id) }
+
+    seed = seeds[id]
+    cross = Cross {
+      mother: pot_of(seed.mother, pots),
+      father: pot_of(seed.father, pots),
+      bird: seed.bird,
+    }
+
+    tin.get_or_insert(pod_of(cross), []).push(id)
+  }
+
+  tin
+}
+
+fn pot_of(plant: PlantId, pots: [PlantId; pot_count]) -> Pot {
+  pots.find(plant) else panic("the birds only visit plants that are in pots")
 }
 
 // Counts the ways, out of `genes.toss_count`, in which a packet gives each kind of flower.
@@ -118,6 +189,16 @@ pub fn Game.has_sown(self) -> Bool { @sown.any(sowing => sowing is not none) }
 
 // Puts what was sown in a pot back in the tin, so that the pot keeps its plant.
 pub fn Game.unsow(edit self, pot: Pot) {
+  claim every other: Pot {
+    @sown_in(other) == if other == pot { none } else { (old self).sown_in(other) }
+  }
+
+  claim every id: SeedId {
+    copies_held(@tin, @sown, id) == copies_held(old @tin, old @sown, id)
+  }
+
+  claim @pots == old @pots and identical(@records, old @records)
+
   if @sown[pot].take() is some(sowing) and sowing.seed is some(seed) {
     @tin.get_or_insert(sowing.packet, []).push(seed)
   }
@@ -126,6 +207,17 @@ pub fn Game.unsow(edit self, pot: Pot) {
 // Returns false, and changes nothing, if the packet is empty.
 pub fn Game.sow(edit self, pot: Pot, packet: Packet) -> Bool {
   require @has_flown
+
+  claim result == (packet is :cutting(_) or ((old self).seeds_left(packet) else 0) > 0)
+  claim every other: Pot {
+    @sown_in(other) == if result and other == pot { packet } else { (old self).sown_in(other) }
+  }
+
+  claim every id: SeedId {
+    copies_held(@tin, @sown, id) == copies_held(old @tin, old @sown, id)
+  }
+
+  claim @pots == old @pots and identical(@records, old @records)
 
   var seed: SeedId? = none
   if packet is :pod(_, _, _) {
@@ -138,15 +230,49 @@ pub fn Game.sow(edit self, pot: Pot, packet: Packet) -> Bool {
   true
 }
 
+proof fn sown_once(game: Game) {
+  claim every a in 0..pot_count {
+    every b in 0..pot_count {
+      if a != b and game.sown[a]?.seed is some(id) { game.sown[b]?.seed != id }
+    }
+  }
+}
+
+// The plant is what the gardener was shown for this pot while sowing: the plant that was there, a
+// new wild one, or a new seedling of the pod's two parents and its bird.
+spec fn has_come_up(before: Game, pot: Pot, plant: PlantId, records: Records) -> Bool {
+  packet = before.sown_in(pot) else return plant == before.pots[pot]
+  before.records.plants.size <= plant < records.plants.size and match records.plants[plant].seed {
+    some(id) => id < records.seeds.size and belongs_in(records.seeds[id], packet, before.pots)
+    none => packet is :cutting(wild) and records.plants[plant].genome.kind() == wild.kind
+  }
+}
+
 // What was sown takes the place of each pot's plant, and the other seeds are thrown away.
 pub fn Game.next_season(edit self) {
   require @has_flown
 
+  claim every pot in 0..pot_count { has_come_up(old self, pot, @pots[pot], @records) }
+
+  proof sown_once(self)
   for pot in 0..pot_count {
+    invariant @records.seeds == (old self).records.seeds
+    invariant @records.plants.size >= (old self).records.plants.size
+    invariant every done in 0..pot {
+      @sown[done] is none and has_come_up(old self, done, @pots[done], @records)
+    }
+
+    invariant every later in pot..pot_count {
+      @sown[later] == (old self).sown[later] and @pots[later] == (old self).pots[later]
+    }
+
+    invariant every later in pot..pot_count {
+      if @sown[later] is some(waiting) { is_sound(waiting, @records, (old self).pots) }
+    }
+
     sowing = @sown[pot].take() else continue
     @pots[pot] = match sowing.packet {
       :cutting(wild) => @records.add_wild(wild)
-      // allow(slow-guard): this scans the plants for an earlier sowing, at most 12 times a season.
       :pod(_, _, _) => @records.grow(sowing.seed else panic("sowing from a pod takes a seed"))
     }
   }

@@ -107,7 +107,8 @@ pub fn Records.add_visit(edit self, visit: Visit, tosses: Tosses) {
 
 pub fn Records.grow(edit self, seed: SeedId) -> PlantId {
   require seed < @seeds.size
-  require not @plants.any(plant => plant.seed == seed)
+  proved require seed < @seeds.size
+  proved require every plant in @plants { plant.seed != seed }
 
   @plants.push(Plant { genome: @seeds[seed].genome, seed })
   @plants.size - 1
