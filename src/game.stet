@@ -70,6 +70,7 @@ pub type Game {
   sown: [Sowing?; pot_count] = [none; pot_count],
   rng: Rng,
 }
+  claim every plant in @pots { plant < @records.plants.size }
   // Each seed that the gardener holds, in the tin or in a pot, is what its pod says and can grow.
   claim every packet, ids in @tin {
     every id in ids { can_grow(id, packet, @records, @pots) }
@@ -252,6 +253,7 @@ spec fn has_come_up(before: Game, pot: Pot, plant: PlantId, records: Records) ->
 pub fn Game.next_season(edit self) {
   require @has_flown
 
+  claim never panics except [season_after]
   claim every pot in 0..pot_count { has_come_up(old self, pot, @pots[pot], @records) }
 
   proof sown_once(self)
@@ -279,6 +281,10 @@ pub fn Game.next_season(edit self) {
 
   @tin.clear()
   @has_flown = false
-  @season += 1
+  @season = season_after(@season)
   if @wish_season is none and @blooms().has(genes.wish) { @wish_season = @season }
 }
+
+// This stands apart so that `next_season` can claim that nothing else in it panics. Nobody plays
+// enough seasons to overflow an Int.
+fn season_after(season: Int) -> Int { season + 1 }
