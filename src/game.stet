@@ -86,6 +86,9 @@ pub type Game {
   }
 
 pub fn Game.new(seed: Int) -> Game {
+  // The wish doesn't exist yet.
+  claim every plant in result.records.plants { plant.genome.kind() != genes.wish }
+
   var records = Records.new(), pots: [PlantId; pot_count] = [0; pot_count]
   for pot in 0..pot_count { pots[pot] = records.add_wild(Wild.all[pot * 3 / pot_count]) }
   Game { layout: Garden.new(), records, pots, rng: random.new(seed) }
@@ -94,6 +97,8 @@ pub fn Game.new(seed: Int) -> Game {
 pub fn Game.bloom(self, pot: Pot) -> Kind { @records.kind_of(@pots[pot]) }
 
 pub fn Game.blooms(self) -> [Kind; pot_count] {
+  claim every pot in 0..pot_count { result[pot] == @records.plants[@pots[pot]].genome.kind() }
+
   var kinds = [@bloom(0); pot_count]
   for pot in 1..pot_count { kinds[pot] = @bloom(pot) }
   kinds
