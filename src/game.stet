@@ -71,6 +71,10 @@ pub type Game {
   rng: Rng,
 }
   claim every plant in @pots { plant < @records.plants.size }
+  // No visit is dated in the future, so the birds start each day with no pollen.
+  claim every visit in @records.visits {
+    visit.season < @season or (@has_flown and visit.season == @season)
+  }
   // Each seed that the gardener holds, in the tin or in a pot, is what its pod says and can grow.
   claim every packet, ids in @tin {
     every id in ids { can_grow(id, packet, @records, @pots) }
@@ -116,6 +120,22 @@ pub fn pod_of(cross: Cross) -> Packet {
   :pod(min(cross.mother, cross.father), max(cross.mother, cross.father), cross.bird)
 }
 
+spec fn have_parents_in(seeds: [Seed], first: SeedId, pots: [PlantId; pot_count]) -> Bool {
+  every id in first..seeds.size { pots.has(seeds[id].mother) and pots.has(seeds[id].father) }
+}
+
+// This season's visits and seeds only involve the plants that are in the pots.
+spec fn stays_in_pots(
+  records: Records,
+  season: Int,
+  first_seed: SeedId,
+  pots: [PlantId; pot_count],
+) -> Bool {
+  have_parents_in(records.seeds, first_seed, pots) and every visit in records.visits {
+    if visit.season == season { pots.has(visit.plant) }
+  }
+}
+
 // Lets the birds fly, and gathers the seeds.
 pub fn Game.fly(edit self) {
   require not @has_flown
@@ -127,8 +147,14 @@ pub fn Game.fly(edit self) {
 
   first_seed = @records.seeds.size
   for round in @day() {
+    invariant stays_in_pots(@records, @season, first_seed, @pots)
+
     for flight in round.flights {
+      invariant stays_in_pots(@records, @season, first_seed, @pots)
+
       for stop in flight.stops {
+        invariant stays_in_pots(@records, @season, first_seed, @pots)
+
         :pot(pot) = stop.thing else continue
         visit = Visit { season: @season, hour: round.hour, bird: flight.bird, plant: @pots[pot] }
         @records.add_visit(visit, genes.toss(edit @rng))
@@ -143,6 +169,7 @@ pub fn Game.fly(edit self) {
 // Sorts the seeds from `first` on into their pods.
 fn gather(seeds: [Seed], first: SeedId, pots: [PlantId; pot_count]) -> Tin {
   require first <= seeds.size
+  proved require have_parents_in(seeds, first, pots)
   claim every packet, ids in result {
     every id in ids {
       first <= id < seeds.size and belongs_in(seeds[id], packet, pots)
@@ -169,6 +196,8 @@ fn gather(seeds: [Seed], first: SeedId, pots: [PlantId; pot_count]) -> Tin {
 }
 
 fn pot_of(plant: PlantId, pots: [PlantId; pot_count]) -> Pot {
+  proved require pots.has(plant)
+
   pots.find(plant) else panic("the birds only visit plants that are in pots")
 }
 
