@@ -1,6 +1,6 @@
 // The blue flower in pot E takes B's place in Ember's patch, and he comes to it from scarlet C.
-fn after_first_cross() -> Game {
-  var game = Game.new(1)
+fn after_first_cross(seed: Int = 1) -> Game {
+  var game = Game.new(seed)
   game.move(:pot(4), game.layout.cell_of(:pot(1)))
   game.fly()
   game
@@ -41,6 +41,57 @@ test "a pod runs out, and gets a seed back when a sowing is undone or replaced" 
   game.unsow(0)
   expect game.sow(1, :cutting(:blue))
   expect game.seeds_left(scarlet_and_blue) == 2 and game.sown_in(0) is none
+}
+
+// Returns the genes of the seeds that three lilacs and a blue set in three seasons. Those take more
+// than 100 coins, so two games won't agree by chance.
+fn luck_of(seed: Int) -> List<genes.Genome> {
+  var game = after_first_cross(seed)
+  for pot in [0, 2, 3] { expect game.sow(pot, scarlet_and_blue) }
+  for _ in 0..3 {
+    game.next_season()
+    game.fly()
+  }
+
+  game.records.seeds.map(set => set.genome)
+}
+
+test "two games have the same luck only if they have the same number" (first: Int, second: Int) {
+  expect (luck_of(first) == luck_of(second)) == (first == second)
+}
+
+test "every bit of a game's number matters, and so does its sign" {
+  var numbers = Set.of([Int.min_value(), Int.max_value()])
+  for number in -50..=50 { numbers.add(number) }
+  for bit in 0..63 { numbers.add(1 << bit) }
+  expect Set.of(numbers.map(luck_of)).size == numbers.size
+}
+
+test "each seed gets its own coins, so one pod's seedlings come up by Mendel's odds" {
+  var game = after_first_cross()
+  for pot in [0, 2, 3] { expect game.sow(pot, scarlet_and_blue) }
+  for _ in 0..400 {
+    game.next_season()
+    game.fly()
+  }
+
+  // Of 16 children of two lilacs, 4 are lilac, 1 is white, and so on.
+  lilac = game.bloom(0)
+  children = game.records.seeds
+    .filter(set => [set.mother, set.father].all(parent => game.records.kind_of(parent) == lilac))
+    .map(set => set.genome)
+  expect children.size == 2400
+  for red in 0..3 {
+    for blue in 0..3 {
+      expected = 150 * [1, 2, 1][red] * [1, 2, 1][blue]
+      count = children.count(child => child.kind() == Kind { red, blue, tube: 0 })
+      expect (count - expected).abs() < expected / 4
+    }
+  }
+
+  // One in 16 is just like the one before it.
+  twins = List.filled_by(children.size - 1, index => children[index] == children[index + 1])
+  expect 115 < twins.count(is_twin => is_twin) < 185
 }
 
 fn planned_visits(game: Game) -> List<Visit> {

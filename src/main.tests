@@ -2,6 +2,8 @@
 import sockets { FakeSignals }
 import system { FakeEnv, FakeLog, FakeStdin, FakeStdout }
 import unix { FakeTerminal }
+import extra/tui
+import ./player { Player, down }
 
 with Env = FakeEnv.new(),
   Log = FakeLog.new(),
@@ -34,4 +36,36 @@ test "the terminal is put back after SIGTERM" {
 test "it says so if there's no terminal" {
   Terminal.attached = false
   expect main() == 1 and Log.lines.any(line => line.contains("can't use the terminal"))
+}
+
+// These keys breed three lilacs, and end with their children in bloom in most of the pots.
+const two_seasons: Text = "e b \r\racd\r\r\r\rabc{down}def{down}ghi{down}jkl\r"
+
+fn words_on(screen: Str) -> Text { screen.words().list().join(" ") }
+
+// Runs the program, and returns the words on its last screen.
+fn flowers_grown(arguments: List<Text>) -> Text {
+  Env.arguments = arguments
+  start = Stdout.out.size
+  Stdin.after(1s, "\r{two_seasons}")
+  Stdin.after(2s, "\x03")
+  expect main() == 130
+
+  var screen = tui.Pane.new(80, 24, 0)
+  output = Stdout.out
+  leave_full_screen = "\x1b[?1049l"
+  _ = screen.push(output[start..].cut_bytes(leave_full_screen).0)
+  words_on(screen.frame(0).text())
+}
+
+test "--seed plays the game that has that number" {
+  run_as_written()
+  seed = each(0, 1, 2, 3, -7, Int.max_value())
+  var player = Player.new(seed)
+  expect flowers_grown(["--seed", "{seed}"]) == words_on(player.press(two_seasons))
+}
+
+test "without --seed, each run grows other flowers" {
+  run_as_written()
+  expect Set.of(List.filled_by(6, _ => flowers_grown([]))).size == 6
 }
