@@ -3,7 +3,7 @@ import sockets { FakeSignals }
 import system { FakeEnv, FakeLog, FakeStdin, FakeStdout }
 import unix { FakeTerminal }
 import extra/tui
-import ./player { Player, down }
+import ./player { Player, down, words_of }
 
 with Env = FakeEnv.new(),
   Log = FakeLog.new(),
@@ -41,8 +41,6 @@ test "it says so if there's no terminal" {
 // These keys breed three lilacs, and end with their children in bloom in most of the pots.
 const two_seasons: Text = "e b \r\racd\r\r\r\rabc{down}def{down}ghi{down}jkl\r"
 
-fn words_on(screen: Str) -> Text { screen.words().list().join(" ") }
-
 // Runs the program, and returns the words on its last screen.
 fn flowers_grown(arguments: List<Text>) -> Text {
   Env.arguments = arguments
@@ -55,14 +53,14 @@ fn flowers_grown(arguments: List<Text>) -> Text {
   output = Stdout.out
   leave_full_screen = "\x1b[?1049l"
   _ = screen.push(output[start..].cut_bytes(leave_full_screen).0)
-  words_on(screen.frame(0).text())
+  words_of(screen.frame(0).text())
 }
 
 test "--seed plays the game that has that number" {
   run_as_written()
   seed = each(0, 1, 2, 3, -7, Int.max_value())
   var player = Player.new(seed)
-  expect flowers_grown(["--seed", "{seed}"]) == words_on(player.press(two_seasons))
+  expect flowers_grown(["--seed", "{seed}"]) == words_of(player.press(two_seasons))
 }
 
 test "without --seed, each run grows other flowers" {

@@ -1,6 +1,9 @@
 // Plays the game through its real view, with no terminal.
+import random { Rng }
 import extra/term_ui as ui
+import extra/tui { Key }
 import ./app { App }
+import ./garden { pot_count, pot_letter }
 import ./view
 
 pub const up = "\x1b[A"
@@ -31,8 +34,51 @@ pub fn Player.in_bloom() -> Player {
   player
 }
 
+// This is much quicker than `press`, as it draws nothing.
+pub fn Player.press_unseen(edit self, key: Key, times: Int = 1) {
+  for _ in 0..times { @app.press(key) }
+}
+
+fn any_pot(edit rng: Rng) -> Key { :char(pot_letter(rng.below(pot_count))) }
+
+// Makes a few moves at random. Each lifts a pot, a perch or a feeder, and puts it on or by a pot.
+pub fn Player.rearrange(edit self, edit rng: Rng) {
+  for _ in 0..rng.below(6) {
+    @press_unseen(any_pot(edit rng))
+    if rng.below(2) == 0 { @press_unseen(:tab, 1 + rng.below(5)) }
+    @press_unseen(:char(' '))
+    @press_unseen(any_pot(edit rng))
+    nudge = [Key.up, :down, :left, :right][rng.below(4)]
+    @press_unseen(nudge, rng.below(2))
+    @press_unseen(:char(' '))
+  }
+}
+
+// Plays a season at random, from the garden and back to it.
+pub fn Player.play_season(edit self, edit rng: Rng) {
+  season = @app.game.season
+  @rearrange(edit rng)
+  @press_unseen(:enter, 2)
+  for letter in rng.sample("abcdefghijkl".char_list(), 8) {
+    @press_unseen(:char(letter))
+    @press_unseen(:down, rng.below(4))
+  }
+
+  @press_unseen(:enter)
+  @press_unseen(:escape, 2)
+  expect @app.game.season == season + 1
+}
+
+// Returns some of a line's columns.
+pub fn columns_of(line: Str, from: Size, to: Size) -> Text {
+  line.pad_end(to).char_list()[from..to].map(char => "{char}").join("")
+}
+
+// Returns the text with single spaces between its words.
+pub fn words_of(text: Str) -> Text { text.words().list().join(" ") }
+
 // Returns the first line on the screen that has this text, with single spaces between its words.
 pub fn line_with(screen: Str, text: Str) -> Text {
   line = screen.lines().first_where(line => line.contains(text)) else panic("no {text} in {screen}")
-  line.words().list().join(" ")
+  words_of(line)
 }
