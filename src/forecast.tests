@@ -1,4 +1,8 @@
-import ./player { Player, right }
+import random
+import ./game { Game }
+import ./plain_birds { Scene }
+import ./player { Player, columns_of, down, right, up, words_of }
+import ./records { PlantId }
 
 fn line_for(bird: Bird, keys: Str) -> Text {
   var player = Player.new()
@@ -22,4 +26,87 @@ test "the forecast follows what's being carried, and the hour" {
 test "routes are drawn on the lawn" {
   var player = Player.new()
   expect player.press("").chars.any(char => char is '⠁'..='⣿')
+}
+
+// A bird's line, as the plain rules have it.
+fn plain_line(scene: Scene, bird: Bird) -> Text {
+  turn = Int(bird)
+  marks = Hour.all.map(hour => if Scene { ..scene, hour }.outings()[turn].perch is none {
+    "○"
+  } else {
+    "■"
+  })
+
+  outings = scene.outings()
+  stops = outings[turn].stops.map(thing => if thing is :pot(pot) {
+    "{garden.pot_letter(pot)}"
+  } else {
+    "╩"
+  })
+
+  route = match stops.size {
+    0 => "finds nothing"
+    1..=8 => stops.join("→")
+    else => stops[..8].join("→") + "…"
+  }
+
+  start = "{bird.title} {marks.join("")}"
+  offers = scene.offers(bird, outings[..turn]).filter(offer => offer.nectar > 0)
+  best = plain_birds.best_of(offers)
+    else return "{start} circuit {route} nothing to drink near a free perch"
+  perch = "perch {best.perch + 1}"
+  if outings[turn].perch is none {
+    "{start} circuit {route} {perch} won't pay: nectar {best.nectar} < chasing {best.cost}"
+  } else {
+    "{start} defends {route} {perch} pays: nectar {best.nectar} ≥ chasing {best.cost}"
+  }
+}
+
+fn letter_of(game: Game, plant: PlantId) -> Text {
+  "{garden.pot_letter(game.pots.find(plant) else panic("plant {plant} isn't in a pot"))}"
+}
+
+// Reads each hour's forecast, lets the birds fly, and compares it with the recorded visits.
+fn expect_flight_as_forecast(edit player: Player) {
+  screens = ["1", "2", "3"].map(key => player.press(key))
+  if not screens[0].contains("Enter fly") { _ = player.press(" ") }
+  _ = player.press("\r")
+
+  game = player.app.game
+  for hour in Hour.all {
+    for bird in Bird.all {
+      line = screens[Int(hour)].lines()[top + Int(bird)]
+      expect words_of(line)
+        == plain_line(Scene { layout: game.layout, blooms: game.blooms(), hour }, bird)
+
+      promised =
+        columns_of(line, 20, 36).chars.filter(char => char is 'A'..='L').map(char => "{char}")
+      visited = game.records.visits
+        .filter(visit => visit.season == game.season and visit.hour == hour and visit.bird == bird)
+        .map(visit => letter_of(game, visit.plant))
+      expect promised
+        == if line.contains("…") { visited.first_items(promised.size) } else { visited[..] }
+    }
+  }
+}
+
+test "in any game, the birds make the visits that the screen forecast" (
+  seed: Int,
+  is_carrying: Bool,
+) {
+  var player = Player.new(seed), rng = random.new(seed)
+  for _ in 0..rng.below(5) { player.play_season(edit rng) }
+  player.rearrange(edit rng)
+  if is_carrying {
+    _ = player.press("a {garden.pot_letter(rng.below(pot_count))}{right}")
+  }
+
+  expect_flight_as_forecast(edit player)
+}
+
+test "a crowded patch shows its first eight stops" {
+  var player = Player.new()
+  screen = player.press("e a{down} f b{down} g d{right} h a{up} ")
+  expect screen.lines()[top].contains("…")
+  expect_flight_as_forecast(edit player)
 }

@@ -1,4 +1,5 @@
-import ./player { Player, up }
+import random
+import ./player { Player, columns_of, up, words_of }
 
 fn sidebar_after(keys: Str) -> List<Text> {
   var player = Player.new()
@@ -24,4 +25,34 @@ test "bare ground shows the wish" { expect sidebar_after(up)[1] == "long violet"
 test "the pointed pot's pods are listed first" {
   lines = sidebar_after("i")
   expect lines[9] == "Today's seeds: 24" and lines[10] == "5  I══✿ × J══✿  Needle"
+}
+
+test "in any game, the birds set the seeds that the sidebar forecast" (seed: Int) {
+  var player = Player.new(seed), rng = random.new(seed)
+  for _ in 0..rng.below(5) { player.play_season(edit rng) }
+  player.rearrange(edit rng)
+  lines = player.press("").lines()[10..19].map(line => words_of(columns_of(line, left, 80)))
+  seeds_before = player.app.game.records.seeds.size
+  player.press_unseen(:enter)
+
+  flown = player.app.game
+  seeds = flown.records.seeds[seeds_before..]
+  var counts = Map<Text, Int>()
+  for set in seeds {
+    var parents = List<Text>()
+    for pot, plant in flown.pots {
+      if plant == set.mother or plant == set.father {
+        parents.push("{pot_letter(pot)}{art.glyph(flown.records.kind_of(plant))}")
+      }
+    }
+
+    counts.increment(words_of("{parents.join(" × ")} {set.bird.title}"))
+  }
+
+  expect lines[0] == "Today's seeds: {seeds.size}"
+  var listed = lines[1..].filter(line => not line.is_empty())
+  if counts.size > 8 { expect listed.pop() == "and {counts.size - 7} more pods" }
+  expect Set.of(listed).size == if counts.size > 8 { 7 } else { counts.size }
+  pods = counts.map((pod, count) => "{count} {pod}")
+  for line in listed { expect pods.has(line) }
 }
