@@ -4,6 +4,7 @@ import extra/term_ui as ui
 import extra/tui { Key }
 import ./app { App }
 import ./garden { pot_count, pot_letter }
+import ./records { PlantId, Records }
 import ./view
 
 pub const up = "\x1b[A"
@@ -81,4 +82,10 @@ pub fn words_of(text: Str) -> Text { text.words().list().join(" ") }
 pub fn line_with(screen: Str, text: Str) -> Text {
   line = screen.lines().first_where(line => line.contains(text)) else panic("no {text} in {screen}")
   words_of(line)
+}
+
+// The words that a screen should have for a plant's flower.
+pub fn flower(records: Records, plant: PlantId) -> Text {
+  kind = records.plants[plant].genome.kind()
+  "{"═".repeat(kind.tube)}✿ {kind.name()}"
 }

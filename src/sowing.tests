@@ -1,4 +1,6 @@
-import ./player { Player, down, line_with, up }
+import random
+import ./player { Player, columns_of, down, flower, line_with, up, words_of }
+import ./records { PlantId, Records }
 
 // Blue E stands in for B in Ember's patch, so the first pod is three seeds of C × E.
 fn at_sowing() -> Player {
@@ -44,4 +46,57 @@ test "the cuttings are at the end of the list, and the selection stops at both e
   var player = at_sowing()
   expect player.press("{down.repeat(40)}a").contains("A ↳  wild long white")
   expect player.press("{up.repeat(40)}a").contains("A ↳  seed of C × E")
+}
+
+// The words that the list should have had for what a plant grew from, going by the records.
+fn label_of(plant: PlantId, records: Records, pots_before: [PlantId]) -> Text {
+  id = records.plants[plant].seed else return "{flower(records, plant)} a cutting from the wild"
+  seed = records.seeds[id]
+  var parents = List<Text>()
+  for pot, parent in pots_before {
+    if parent == seed.mother or parent == seed.father {
+      parents.push("{pot_letter(pot)} {flower(records, parent)}")
+    }
+  }
+
+  "{parents.join(" × ")} {seed.bird.title}"
+}
+
+// The words of the list's selected row, without its count. A long flower touches its pot's letter.
+fn selected_label(screen: Str) -> Text {
+  line = screen.lines().first_where(line => line.starts_with("▸")) else panic("nothing is selected")
+  words_of(columns_of(line, 4, pots_left).replace("══", " ══"))
+}
+
+test "in any game, each pot grows what was selected when its letter was pressed" (seed: Int) {
+  var player = Player.new(seed), rng = random.new(seed)
+  for _ in 0..rng.below(5) { player.play_season(edit rng) }
+  player.rearrange(edit rng)
+  player.press_unseen(:enter, 2)
+  before = copy player.app.game
+
+  var chosen = Map<Int, Text>()
+  for _ in 0..16 {
+    player.press_unseen(if rng.below(3) == 0 { :up } else { :down }, rng.below(4))
+    pot = rng.below(pot_count)
+    screen = player.press("{pot_letter(pot)}")
+    if chosen.get(pot) == selected_label(screen) {
+      _ = chosen.swap_remove(pot)
+    } else if not screen.contains("That pod is empty") {
+      chosen[pot] = selected_label(screen)
+    }
+  }
+
+  player.press_unseen(:enter, if chosen.is_empty() { 2 } else { 1 })
+  after = player.app.game
+  expect after.season == before.season + 1
+  for pot, plant in after.pots {
+    match chosen.get(pot) {
+      some(label) => {
+        expect plant >= before.records.plants.size
+        expect label_of(plant, after.records, before.pots) == label
+      }
+      none => expect plant == before.pots[pot]
+    }
+  }
 }

@@ -1,6 +1,6 @@
 import random { Rng }
 import ./birds { Bird }
-import ./player { Player, columns_of, down, escape, left, line_with, right, up, words_of }
+import ./player { Player, columns_of, down, escape, flower, left, line_with, right, up, words_of }
 import ./records { Visit }
 import ./garden
 
@@ -71,11 +71,6 @@ fn relatives(records: Records, first: Relative) -> List<Relative> {
   }
 
   found
-}
-
-fn flower(records: Records, plant: PlantId) -> Text {
-  kind = records.plants[plant].genome.kind()
-  "{"═".repeat(kind.tube)}✿ {kind.name()}"
 }
 
 fn expect_line(line: Str, records: Records, relative: Relative) {

@@ -1,4 +1,5 @@
-import ./player { Player, down, line_with, up }
+import random
+import ./player { Player, columns_of, down, flower, line_with, up, words_of }
 
 test "the log is empty until the birds have flown" {
   var player = Player.new()
@@ -16,4 +17,32 @@ test "a family tree leads to the visit that set the seed" {
   var player = Player.in_bloom()
   expect line_with(player.press("atv"), "▸")
     == "▸ 22 1 evening Ember #5 ✿ short blue #3, from visit 21"
+}
+
+fn entry(records: Records, id: VisitId) -> Text {
+  visit = records.visits[id]
+  plant = "#{visit.plant + 1} {flower(records, visit.plant)}"
+  start = "{id + 1} {visit.season} {visit.hour.name} {visit.bird.title} {plant}"
+  seed = records.seeds.first_where(seed => seed.delivery == id) else return start
+  "{start} #{seed.father + 1}, from visit {seed.pickup + 1}"
+}
+
+test "in any game, paging through the log shows every recorded visit" (
+  seed: Int,
+  is_forward: Bool,
+) {
+  var player = Player.new(seed), rng = random.new(seed), seen = Set<Text>()
+  for _ in 0..3 { player.play_season(edit rng) }
+  records = copy player.app.game.records
+  player.press_unseen(:char('v'))
+  player.press_unseen(if is_forward { :home } else { :end })
+  for _ in 0..=records.visits.size.ceil_div(20) {
+    for line in player.press("").lines()[2..22] {
+      if not line.is_blank() { seen.add(words_of(columns_of(line, 1, 80))) }
+    }
+
+    player.press_unseen(if is_forward { :page_down } else { :page_up })
+  }
+
+  expect seen == Set.of(List.filled_by(records.visits.size, id => entry(records, id)))
 }
