@@ -29,7 +29,11 @@ pub type App {
   arranging: Arranging = Arranging.new(),
 }
 
-pub fn App.new(seed: Int) -> App { App { game: Game.new(seed) } }
+pub fn App.new(seed: Int) -> App {
+  claim identical(result.game, Game.new(seed))
+
+  App { game: Game.new(seed) }
+}
 
 pub fn App.press(edit self, key: Key) {
   if replace(edit @is_confirming_quit, false) {
