@@ -1,4 +1,5 @@
-import ./player { Player, down, left, line_with }
+import random
+import ./player { Player, columns_of, down, left, line_with, words_of }
 
 test "each seedling names its bird, and only the first of a kind is new" {
   var player = Player.in_bloom()
@@ -13,4 +14,25 @@ test "the arrows and letters point at pots, and Enter goes back to the garden" {
   expect player.press("a{left}").contains("Pot A has 2 of the 6")
   expect player.press("c{down}{down}").contains("Pot I has 2 of the 6")
   expect player.press("\ra").contains("Pot A  short lilac")
+}
+
+test "in any game, each tile has its own plant's kind and bird" (seed: Int) {
+  var player = Player.new(seed), rng = random.new(seed)
+  for _ in 0..rng.below(5) { player.play_season(edit rng) }
+  pots_before = player.app.game.pots
+  player.play_until_bloom(edit rng)
+
+  lines = player.press("").lines()
+  records = player.app.game.records
+  for pot, plant in player.app.game.pots {
+    origin = match records.plants[plant].seed {
+      _ if plant == pots_before[pot] => "kept"
+      some(id) => "by {records.seeds[id].bird.title}"
+      none => "wild"
+    }
+
+    (column, row) = (1 + pot % 6 * 13, 8 + pot / 6 * 11)
+    caption = lines[row..row + 3].map(line => columns_of(line, column, column + 13)).join(" ")
+    expect words_of(caption) == "{records.plants[plant].genome.kind().name()} {origin}"
+  }
 }

@@ -4,8 +4,8 @@ import ./player { Player, down, escape, line_with, up }
 
 // Never moves anything, keeps the three strongest plants, and sows from the top of the list. It
 // takes a cutting for any gene that those three lack, or it would soon lose one.
-fn play_until_wish() -> Player {
-  var player = Player.new()
+fn play_until_wish(seed: Int = 1) -> Player {
+  var player = Player.new(seed)
   for _ in 0..30 {
     blooms = player.app.game.blooms()
     pots = List.filled_by(pot_count, at => at).sorted_by(at => -blooms[at].strength())
@@ -44,6 +44,22 @@ test "the wish is celebrated once, with its bird, and leads to its family tree" 
   expect player.press(escape).contains("Your wish has bloomed")
   expect player.press("\r").contains("has 6 of the 6")
   expect player.press("\r\r\r\r\r").contains("In bloom")
+}
+
+test "the wish's pollen is said to have gone from its father to its mother" {
+  var unlike_parents = 0
+  for number in 1..=4 {
+    var player = play_until_wish(number)
+    line = line_with(player.press(""), "carried the pollen")
+    records = player.app.game.records
+    first = records.plants.first_where(plant => plant.genome.kind() == genes.wish)
+    seed = records.seeds[first?.seed else panic("the wish has bloomed")]
+    (father, mother) = (records.kind_of(seed.father).name(), records.kind_of(seed.mother).name())
+    expect line == "{seed.bird.title} carried the pollen from a {father} to a {mother}."
+    if father != mother { unlike_parents += 1 }
+  }
+
+  expect unlike_parents > 0
 }
 
 test "the album counts every kind that has bloomed, even one that's gone" {

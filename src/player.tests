@@ -57,6 +57,11 @@ pub fn Player.rearrange(edit self, edit rng: Rng) {
 
 // Plays a season at random, from the garden and back to it.
 pub fn Player.play_season(edit self, edit rng: Rng) {
+  @play_until_bloom(edit rng)
+  @press_unseen(:enter)
+}
+
+pub fn Player.play_until_bloom(edit self, edit rng: Rng) {
   season = @app.game.season
   @rearrange(edit rng)
   @press_unseen(:enter, 2)
@@ -66,8 +71,8 @@ pub fn Player.play_season(edit self, edit rng: Rng) {
   }
 
   @press_unseen(:enter)
-  @press_unseen(:escape, 2)
   expect @app.game.season == season + 1
+  if @app.game.wish_season == season + 1 { @press_unseen(:escape) }
 }
 
 // Returns some of a line's columns.

@@ -56,3 +56,13 @@ test "in any game, the birds set the seeds that the sidebar forecast" (seed: Int
   pods = counts.map((pod, count) => "{count} {pod}")
   for line in listed { expect pods.has(line) }
 }
+
+test "in any game, a pot names the bird that bred its plant" (seed: Int, pot: Pot) {
+  var player = Player.new(seed), rng = random.new(seed)
+  for _ in 0..3 { player.play_season(edit rng) }
+  shown = columns_of(player.press("{pot_letter(pot)}").lines()[8], left + 13, 80)
+  records = player.app.game.records
+  id = records.plants[player.app.game.pots[pot]].seed
+  expect shown.trim()
+    == if id is some(sown) { "by {records.seeds[sown].bird.title}" } else { "wild" }
+}
