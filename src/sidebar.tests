@@ -1,5 +1,6 @@
 import random
-import ./player { Player, columns_of, up, words_of }
+import ./plain_birds { Scene }
+import ./player { Player, columns_of, right, up, words_of }
 
 fn sidebar_after(keys: Str) -> List<Text> {
   var player = Player.new()
@@ -18,6 +19,10 @@ test "a perch shows each bird's sums" {
   lines = sidebar_after("\t")
   expect lines[1] == "7 intruders to chase"
   expect lines[4..7] == ["Ember       36 ≥ 14", "Jade        36 ≥ 21", "Needle      12 < 28"]
+}
+
+test "a perch that just breaks even is shown to pay" {
+  expect sidebar_after("\t\t\t\t {right.repeat(3)} a\t3")[4] == "Ember       12 ≥ 12"
 }
 
 test "bare ground shows the wish" { expect sidebar_after(up)[1] == "long violet" }
@@ -65,4 +70,17 @@ test "in any game, a pot names the bird that bred its plant" (seed: Int, pot: Po
   id = records.plants[player.app.game.pots[pot]].seed
   expect shown.trim()
     == if id is some(sown) { "by {records.seeds[sown].bird.title}" } else { "wild" }
+}
+
+test "in any game, a perch's sums are the plain rules'" (seed: Int, perch: Perch, hour: Hour) {
+  var player = Player.new(seed), rng = random.new(seed)
+  for _ in 0..3 { player.play_season(edit rng) }
+  lines = player.press("a{"\t".repeat(perch + 1)}{Int(hour) + 1}").lines()
+  scene = Scene { layout: player.app.game.layout, blooms: player.app.game.blooms(), hour }
+  for index, bird in Bird.all {
+    offer = scene.offers(bird, [])[perch]
+    sign = if offer.nectar < offer.cost { "<" } else { "≥" }
+    expect words_of(columns_of(lines[5 + index], left, 80))
+      == "{bird.title} {offer.nectar} {sign} {offer.cost}"
+  }
 }

@@ -100,3 +100,40 @@ test "in any game, each pot grows what was selected when its letter was pressed"
     }
   }
 }
+
+fn genes_between(first: Kind, second: Kind) -> Int {
+  Int(first.red > 0 or second.red > 0)
+    + Int(first.blue > 0 or second.blue > 0)
+    + Int(first.tube > 0 or second.tube > 0)
+}
+
+fn expect_odds(screen: Str, odds: Map<Kind, Int>) {
+  lines = screen.lines()
+  for kind in genes.all_kinds() {
+    column = 8 + (kind.blue * 3 + kind.red) * 8
+    expect columns_of(lines[17], column, column + 7).trim() == kind.color().name
+    expect columns_of(lines[18 + kind.tube], column, column + 7).trim() == match odds.get(kind) {
+      some(ways) =>
+        "{if kind == genes.wish { "★ " } else { "" }}{(F64(ways) / 64.0 * 100.0).round()}%"
+      none => if kind == genes.wish { "☆" } else { "·" }
+    }
+  }
+}
+
+test "in any game, pods with more of the genes come first, and each shows its odds" (seed: Int) {
+  var player = Player.new(seed), rng = random.new(seed), gene_counts = List<Int>()
+  for _ in 0..rng.below(5) { player.play_season(edit rng) }
+  player.rearrange(edit rng)
+  player.press_unseen(:enter, 2)
+  blooms = player.app.game.blooms()
+  for packet in player.app.game.packets() {
+    if packet is :pod(first, second, _) {
+      gene_counts.push(genes_between(blooms[first], blooms[second]))
+      expect_odds(player.press(""), genes.odds(blooms[first], blooms[second]))
+    }
+
+    player.press_unseen(:down)
+  }
+
+  expect gene_counts.reversed().is_sorted()
+}
