@@ -4,7 +4,7 @@ import random { Rng }
 import ./birds { Bird }
 import ./garden { Cell, Garden, Pot, Thing, pot_count }
 import ./genes { Kind, Wild }
-import ./records { PlantId, Records, Seed, SeedId, Visit }
+import ./records { PlantId, Records, Seed, SeedId, Visit, is_only_added_to }
 import ./rounds { Cross, Round }
 
 // What the gardener can sow from. A pod has the seeds of one bird's crosses between two pots, in
@@ -88,6 +88,8 @@ pub type Game {
   claim if not @has_flown {
     @tin.is_empty() and every sowing in @sown { sowing is none }
   }
+  // The game never swaps its records for others.
+  claim every method { is_only_added_to((old self).records, @records) }
 
 pub fn Game.new(seed: Int) -> Game {
   // The wish doesn't exist yet.

@@ -66,11 +66,13 @@ pub type Records {
     }
   }
   // The past is never rewritten.
-  claim every method {
-    is_kept((old self).plants, @plants)
-      and is_kept((old self).visits, @visits)
-      and is_kept((old self).seeds, @seeds)
-  }
+  claim every method { is_only_added_to(old self, self) }
+
+pub spec fn is_only_added_to(before: Records, after: Records) -> Bool {
+  is_kept(before.plants, after.plants)
+    and is_kept(before.visits, after.visits)
+    and is_kept(before.seeds, after.seeds)
+}
 
 spec fn is_kept<T: Exact + Equal>(before: [T], after: [T]) -> Bool {
   before.size <= after.size and every i, entry in before { after[i] == entry }
