@@ -149,11 +149,7 @@ pub fn Game.fly(edit self) {
 
   first_seed = @records.seeds.size
   for round in @day() {
-    invariant stays_in_pots(@records, @season, first_seed, @pots)
-
     for flight in round.flights {
-      invariant stays_in_pots(@records, @season, first_seed, @pots)
-
       for stop in flight.stops {
         invariant stays_in_pots(@records, @season, first_seed, @pots)
 

@@ -221,6 +221,8 @@ pub fn plan(layout: Garden, blooms: [Kind; pot_count], hour: Hour) -> Round {
     }
 
     invariant keep_out_of_each_others_patches(flights)
+
+    // A circuit guards nothing, so adding one leaves every bird's choice as good as it was.
     invariant all_choose_best(flights, hour, layout, all)
     invariant every other in wanderers {
       is_best_choice(none, other, hour, layout, all, ahead_of(other, flights))
