@@ -14,3 +14,13 @@ test "a window of any size can be drawn" (columns: u8, rows: u8) {
   player.session.resize((Int(columns), Int(rows)))
   expect player.press("") succeeds
 }
+
+test "Enter doesn't throw the day's seeds away while the window is too small to show them" {
+  var player = Player.new()
+  sowing = player.press("e b \r\r")
+  player.session.resize((79, 24))
+  expect player.press("\r\r").contains("needs a window")
+
+  player.session.resize((80, 24))
+  expect player.press("") == sowing
+}
