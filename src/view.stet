@@ -6,6 +6,19 @@ import ./sheet
 
 // This runs again after every key or timer, so it changes the app only inside a handler.
 pub fn show(edit app: App) {
+  ui.with_size((columns, rows) => {
+    if columns < sheet.columns or rows < sheet.rows {
+      // The game gets no keys and no time, since the gardener couldn't see what they did.
+      ui.text(
+        "The garden needs a window of {sheet.columns} columns by {sheet.rows} rows. Ctrl-C quits."
+      )
+    } else {
+      play(edit app)
+    }
+  })
+}
+
+fn play(edit app: App) {
   ui.intercept_keys(event => {
     :key(key, :plain) = event else return false
     app.press(key)
@@ -15,13 +28,5 @@ pub fn show(edit app: App) {
 
   if app.is_animating() and ui.every("flight", flying.tick_length) { app.tick() }
 
-  ui.with_size((columns, rows) => {
-    if columns < sheet.columns or rows < sheet.rows {
-      ui.text(
-        "The garden needs a window of {sheet.columns} columns by {sheet.rows} rows. Ctrl-C quits."
-      )
-    } else {
-      ui.canvas((edit frame) => app.draw().show(edit frame))
-    }
-  })
+  ui.canvas((edit frame) => app.draw().show(edit frame))
 }

@@ -41,6 +41,7 @@ test "in any game, nothing happens while the window is too small to show it" (
   (screen, before) = (player.press(""), copy player.app.game)
 
   player.session.resize(if is_narrow { (rng.below(80), 24) } else { (80, rng.below(24)) })
+  _ = player.press("")  // A real terminal is redrawn as soon as it's resized.
   for step in steps {
     match step {
       :key(key) => player.session.send_event(:key(key, :plain))
