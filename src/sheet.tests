@@ -1,5 +1,6 @@
 import colors { ColorSupport }
-import extra/tui { Run }
+import random
+import extra/tui { Key, Run }
 import ./player { Player, line_with }
 
 // The terminal's code for the nearest color that it has.
@@ -7,10 +8,11 @@ fn nearest(color: Color, palette: ColorSupport) -> Text {
   tui.format_runs([Run { text: "x", style: Style { color } }], palette)
 }
 
-// The characters that a terminal with this palette would draw in their background's color.
+// The characters that a terminal with this palette would draw in their background's color. A
+// picture's pixels and the hedge's leaves may blend in.
 fn Sheet.invisible(self, palette: ColorSupport) -> Text {
-  @marks
-    .filter(mark => mark.char != ' ')
+  Set.of(@marks)
+    .filter(mark => mark.char is not ' ' | '█' | '▀' | '▄' | '♣' | '♠')
     .filter(mark => nearest(mark.color, palette) == nearest(mark.background, palette))
     .map(mark => "{mark.char}")
     .join("")
@@ -20,4 +22,30 @@ test "the selected visit can be read in 16 colors" {
   var player = Player.in_bloom()
   expect line_with(player.press("atv"), "▸").starts_with("▸ 22 1 evening")
   expect player.app.draw().invisible(:ansi16) == ""
+}
+
+fn expect_readable(player: Player) {
+  page = player.app.draw()
+  for palette in [ColorSupport.ansi16, :ansi256, :true_color] {
+    expect page.invisible(palette) == ""
+  }
+}
+
+test "in any game, all that's written can be seen, however few colors the terminal has" (
+  seed: Int,
+) {
+  var player = Player.new(seed), rng = random.new(seed)
+  for _ in 0..rng.below(5) { player.play_season(edit rng) }
+  player.rearrange(edit rng)
+
+  // These go through the garden, the flight, the sowing, the blooms and the pages.
+  keys: List<Key> = [:tab, :char('a'), :enter, :enter, :char('b'), :down, :enter, :char('t')]
+  for key in keys + [:down, :char('v'), :char('w'), :char('?'), :char('q')] {
+    player.press_unseen(key, if key is :tab | :down { rng.below(15) } else { 1 })
+    if player.app.is_animating() {
+      for _ in 0..rng.below(30) { player.app.tick() }
+    }
+
+    expect_readable(player)
+  }
 }
