@@ -21,7 +21,7 @@ const grass = [Color.rgb(24, 40, 28), Color.rgb(27, 44, 31)]
 const mown = Color.rgb(42, 60, 46)
 const hedge = Color.rgb(30, 66, 38)
 const leaf = Color.rgb(66, 122, 70)
-const wood = Color.rgb(200, 170, 120)
+const wood = Color.rgb(214, 184, 132)
 const syrup = Color.rgb(255, 190, 70)
 const cursor_glow = Color.rgb(84, 96, 74)
 

@@ -9,7 +9,9 @@ pub const paper = Color.rgb(17, 23, 20)
 pub const bar = Color.rgb(34, 46, 39)
 pub const highlight = Color.rgb(62, 78, 64)
 pub const ink = Color.rgb(228, 226, 212)
-pub const faint = Color.rgb(140, 154, 140)
+
+// Much darker, and a terminal with 16 colors would show this as the same gray as `highlight`.
+pub const faint = Color.rgb(150, 164, 150)
 pub const gold = Color.rgb(250, 208, 96)
 
 data Mark { char: Char = ' ', color: Color = ink, background: Color = paper }
