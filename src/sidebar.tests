@@ -1,6 +1,6 @@
 import random
 import ./plain_birds { Scene }
-import ./player { Player, columns_of, right, up, words_of }
+import ./player { Player, columns_of, down, line_with, right, up, words_of }
 
 fn sidebar_after(keys: Str) -> List<Text> {
   var player = Player.new()
@@ -83,4 +83,11 @@ test "in any game, a perch's sums are the plain rules'" (seed: Int, perch: Perch
     expect words_of(columns_of(lines[5 + index], left, 80))
       == "{bird.title} {offer.nectar} {sign} {offer.cost}"
   }
+}
+
+test "a perch doesn't promise Jade the nectar that Ember guards from the next one" {
+  var player = Player.new()
+  screen = player.press("\t\t b{down} ")
+  expect line_with(screen, "○○○ circuit F").ends_with("nothing to drink near a free perch")
+  expect screen.contains("Jade        36 ≥ 27") and screen.contains("if each had first pick")
 }
