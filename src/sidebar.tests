@@ -91,3 +91,20 @@ test "a perch doesn't promise Jade the nectar that Ember guards from the next on
   expect line_with(screen, "○○○ circuit F").ends_with("nothing to drink near a free perch")
   expect screen.contains("Jade        36 ≥ 27") and screen.contains("if each had first pick")
 }
+
+test "in any game, a perch shows what each bird is really offered, or says that it doesn't" (
+  seed: Int,
+  perch: Perch,
+  hour: Hour,
+) {
+  var player = Player.new(seed), rng = random.new(seed)
+  for _ in 0..3 { player.play_season(edit rng) }
+  screen = player.press("a{"\t".repeat(perch + 1)}{Int(hour) + 1}")
+  scene = Scene { layout: player.app.game.layout, blooms: player.app.game.blooms(), hour }
+  for turn, bird in Bird.all {
+    shown = columns_of(screen.lines()[5 + turn], left, 80).words().filter_map(word => word.to_int())
+    is_offered = scene.offers(bird, scene.outings()[..turn])
+      .any(offer => offer.perch == perch and shown == [offer.nectar, offer.cost])
+    expect is_offered or screen.contains("if each had first pick")
+  }
+}
