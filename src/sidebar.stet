@@ -82,6 +82,8 @@ fn paint_perch(
       if pays { sheet.ink } else { faint },
     )
   }
+
+  page.write(left, 8, "if each had first pick", faint)
 }
 
 // Lists the pods that these crosses fill. Those of the pot under the cursor come first.
