@@ -1,4 +1,4 @@
-import ./player { Player, down, right }
+import ./player { Player, down, left, right, up }
 
 fn advice_after(keys: Str) -> Text {
   var player = Player.new()
@@ -20,4 +20,21 @@ test "a pot that would get no seeds says why" {
 test "a gene that's died out is pointed out" {
   expect advice_after("\r\r{down.repeat(30)}efgh\r\r")
     == "A gene has died out here. To get it back, sow a wild short blue."
+}
+
+// In season 2, I is the only long flower. Ember guards A and Jade guards I, each beside a feeder,
+// and Needle finds nothing.
+fn with_no_seeds(seed: Int = 1) -> Player {
+  var player = Player.new(seed)
+  _ = player.press("\r\r{down.repeat(30)}{up}{up}jkl\r\r")
+  _ = player.press("b {right}{right} c {right}{right} d {right.repeat(4)}{down} i {left}{left} ")
+  _ = player.press("\t\t\t\t\t i{left} ")
+  player
+}
+
+test "a day with no seeds isn't said to have seeds like their parents" {
+  var player = with_no_seeds()
+  screen = player.press("")
+  expect screen.contains("Today's seeds: 0")
+  expect screen.lines()[22].trim() == "No bird visits two flowers, so there will be no seeds."
 }
