@@ -15,6 +15,10 @@ pub fn for_garden(blooms: [Kind; pot_count], day: [Round], pointed_at: Pot?) -> 
     return "A gene has died out here. To get it back, sow a wild {lost.kind.name()}."
   }
 
+  if crosses.is_empty() {
+    return "No bird visits two flowers, so there will be no seeds."
+  }
+
   if not blooms.has(genes.wish)
       and crosses.all(cross => is_dead_end(blooms[cross.mother], blooms[cross.father])) {
     return "These seeds would be just like their parents. Bring unlike flowers together."
