@@ -1,7 +1,7 @@
 // The turn of the seasons. In each, the gardener arranges the garden, the birds fly for a day, and
 // the gardener sows some of the seeds. Those all bloom together as the next season begins.
 import random { Rng }
-import ./birds { Bird }
+import ./birds { Bird, Hour }
 import ./garden { Cell, Garden, Pot, Thing, pot_count }
 import ./genes { Kind, Wild }
 import ./records { PlantId, Records, Seed, SeedId, Visit, is_only_added_to }
@@ -110,10 +110,19 @@ pub fn Game.blooms(self) -> [Kind; pot_count] {
   kinds
 }
 
-pub fn Game.day(self) -> List<Round> { rounds.plan_day(@layout, @blooms()) }
+pub fn Game.day(self) -> List<Round> {
+  // The birds' rules are applied to the garden as the gardener left it.
+  claim result.size == 3
+  claim every hour: Hour { result[Int(hour)] == rounds.plan(@layout, @blooms(), hour) }
+
+  rounds.plan_day(@layout, @blooms())
+}
 
 pub fn Game.move(edit self, thing: Thing, to: Cell) {
   require not @has_flown
+
+  claim garden.is_moved(old @layout, @layout, thing, to)
+  claim @pots == old @pots
 
   @layout.move(thing, to)
 }
@@ -141,6 +150,8 @@ spec fn stays_in_pots(
 // Lets the birds fly, and gathers the seeds.
 pub fn Game.fly(edit self) {
   require not @has_flown
+
+  claim @layout == old @layout and @pots == old @pots
 
   // The gardener gets each of the day's seeds, and no other.
   claim every id: SeedId {
@@ -230,7 +241,7 @@ pub fn Game.unsow(edit self, pot: Pot) {
     copies_held(@tin, @sown, id) == copies_held(old @tin, old @sown, id)
   }
 
-  claim @pots == old @pots and identical(@records, old @records)
+  claim @layout == old @layout and @pots == old @pots and identical(@records, old @records)
 
   if @sown[pot].take() is some(sowing) and sowing.seed is some(seed) {
     @tin.get_or_insert(sowing.packet, []).push(seed)
@@ -250,7 +261,7 @@ pub fn Game.sow(edit self, pot: Pot, packet: Packet) -> Bool {
     copies_held(@tin, @sown, id) == copies_held(old @tin, old @sown, id)
   }
 
-  claim @pots == old @pots and identical(@records, old @records)
+  claim @layout == old @layout and @pots == old @pots and identical(@records, old @records)
 
   var seed: SeedId? = none
   if packet is :pod(_, _, _) {
@@ -287,6 +298,7 @@ pub fn Game.next_season(edit self) {
 
   claim never panics except [season_after]
   claim every pot in 0..pot_count { has_come_up(old self, pot, @pots[pot], @records) }
+  claim @layout == old @layout
 
   proof sown_once(self)
   for pot in 0..pot_count {

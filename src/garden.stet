@@ -112,19 +112,19 @@ pub fn Garden.cell_of(self, thing: Thing) -> Cell { @cells[thing.slot()] }
 
 pub fn Garden.thing_at(self, cell: Cell) -> Thing? { thing_in(try @cells.find(cell)) }
 
-// Puts a thing in a cell. Whatever stood there takes its old place.
-pub fn Garden.move(edit self, thing: Thing, to: Cell) {
-  claim @cell_of(thing) == to
-  claim every other: Thing {
+// The thing is in its new cell, whatever stood there has its old place, and the rest are as before.
+pub spec fn is_moved(before: Garden, after: Garden, thing: Thing, to: Cell) -> Bool {
+  after.cell_of(thing) == to and every other: Thing {
     if other != thing {
-      @cell_of(other)
-        == if (old self).cell_of(other) == to {
-          (old self).cell_of(thing)
-        } else {
-          (old self).cell_of(other)
-        }
+      after.cell_of(other)
+        == if before.cell_of(other) == to { before.cell_of(thing) } else { before.cell_of(other) }
     }
   }
+}
+
+// Puts a thing in a cell. Whatever stood there takes its old place.
+pub fn Garden.move(edit self, thing: Thing, to: Cell) {
+  claim is_moved(old self, self, thing, to)
 
   if @cells.find(to) is some(taken) {
     @cells.swap(thing.slot(), taken)
