@@ -71,6 +71,12 @@ pub type Game {
   rng: Rng,
 }
   claim every plant in @pots { plant < @records.plants.size }
+  // No plant is in two pots.
+  claim every a in 0..pot_count {
+    every b in 0..pot_count {
+      if a != b { @pots[a] != @pots[b] }
+    }
+  }
   // No visit is dated in the future, so the birds start each day with no pollen.
   claim every visit in @records.visits {
     visit.season < @season or (@has_flown and visit.season == @season)
@@ -299,6 +305,7 @@ pub fn Game.next_season(edit self) {
   claim never panics except [season_after]
   claim every pot in 0..pot_count { has_come_up(old self, pot, @pots[pot], @records) }
   claim @layout == old @layout
+  claim not @has_flown and @season == old @season + 1
 
   proof sown_once(self)
   for pot in 0..pot_count {
