@@ -113,6 +113,12 @@ pub fn Flight.guards(self, source: Source) -> Bool {
   @patch is some(patch) and patch.sources.has(source)
 }
 
+spec fn stop_only_at(all: [Source], flights: [Flight]) -> Bool {
+  every flight in flights {
+    every stop in flight.stops { all.has(stop) }
+  }
+}
+
 // This doesn't call `guards`, so that a slip there can't change the rule as well.
 spec fn keep_out_of_each_others_patches(flights: [Flight]) -> Bool {
   every i, flight in flights {
@@ -165,6 +171,9 @@ spec fn all_choose_best(flights: [Flight], hour: Hour, layout: Garden, all: [Sou
 
 fn pick_patch(bird: Bird, hour: Hour, layout: Garden, all: [Source], ahead: [Flight]) -> Patch? {
   claim is_best_choice(result, bird, hour, layout, all, ahead)
+  claim if result is some(patch) {
+    every source in patch.sources { all.has(source) }
+  }
 
   patches.choose(bird, hour, patches_left(layout, all, ahead))
 }
@@ -181,6 +190,8 @@ pub fn plan(layout: Garden, blooms: [Kind; pot_count], hour: Hour) -> Round {
   claim every bird: Bird { result.flights.count(flight => flight.bird == bird) == 1 }
   claim all_choose_best(result.flights, hour, layout, sources(layout, blooms))
 
+  // Each stop is a real pot or feeder, so the claims below are about the flower that's there.
+  claim stop_only_at(sources(layout, blooms), result.flights)
   claim keep_out_of_each_others_patches(result.flights)
   claim every flight in result.flights {
     every stop in flight.stops { flight.bird.can_drink(stop.food) }
@@ -196,6 +207,7 @@ pub fn plan(layout: Garden, blooms: [Kind; pot_count], hour: Hour) -> Round {
         == if Int(other) < turn { 1 } else { 0 }
     }
 
+    invariant stop_only_at(all, flights)
     invariant keep_out_of_each_others_patches(flights)
     invariant all_choose_best(flights, hour, layout, all)
     invariant every other in wanderers {
@@ -220,6 +232,7 @@ pub fn plan(layout: Garden, blooms: [Kind; pot_count], hour: Hour) -> Round {
       flights.count(flight => flight.bird == other) + wanderers[turn..].count_of(other) == 1
     }
 
+    invariant stop_only_at(all, flights)
     invariant keep_out_of_each_others_patches(flights)
 
     // A circuit guards nothing, so adding one leaves every bird's choice as good as it was.
