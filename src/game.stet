@@ -153,11 +153,26 @@ spec fn stays_in_pots(
   }
 }
 
+// The day has this bird stop at this plant's pot in this hour.
+spec fn is_planned(visit: Visit, day: [Round], pots: [PlantId; pot_count]) -> Bool {
+  any round in day {
+    round.hour == visit.hour and any flight in round.flights {
+      flight.bird == visit.bird
+        and any stop in flight.stops { stop.thing is :pot(pot) and pots[pot] == visit.plant }
+    }
+  }
+}
+
 // Lets the birds fly, and gathers the seeds.
 pub fn Game.fly(edit self) {
   require not @has_flown
 
   claim @layout == old @layout and @pots == old @pots
+
+  // No visit is made up, so the birds' rules hold for the records too.
+  claim every id in (old self).records.visits.size..@records.visits.size {
+    is_planned(@records.visits[id], (old self).day(), @pots)
+  }
 
   // The gardener gets each of the day's seeds, and no other.
   claim every id: SeedId {
