@@ -28,6 +28,8 @@ pub type App {
   // This outlives its stage, so that the cursor stays where it was from season to season.
   arranging: Arranging = Arranging.new(),
 }
+  // The screen and the game agree on which part of the season it is.
+  claim @game.has_flown == (@stage is :flying(_) | :sowing(_))
 
 pub fn App.new(seed: Int) -> App {
   claim identical(result.game, Game.new(seed))

@@ -32,6 +32,8 @@ pub fn Arranging.pointed_pot(self, game: Game) -> Pot? {
 }
 
 pub fn Arranging.press(edit self, edit game: Game, key: Key) {
+  proved require not game.has_flown
+
   match key {
     :left => @step(-1, 0)
     :right => @step(1, 0)

@@ -126,6 +126,7 @@ pub fn Game.day(self) -> List<Round> {
 
 pub fn Game.move(edit self, thing: Thing, to: Cell) {
   require not @has_flown
+  proved require not @has_flown
 
   claim garden.is_moved(old @layout, @layout, thing, to)
   claim @pots == old @pots
@@ -166,6 +167,7 @@ spec fn is_planned(visit: Visit, day: [Round], pots: [PlantId; pot_count]) -> Bo
 // Lets the birds fly, and gathers the seeds.
 pub fn Game.fly(edit self) {
   require not @has_flown
+  proved require not @has_flown
 
   claim @layout == old @layout and @pots == old @pots
 
@@ -272,6 +274,7 @@ pub fn Game.unsow(edit self, pot: Pot) {
 // Returns false, and changes nothing, if the packet is empty.
 pub fn Game.sow(edit self, pot: Pot, packet: Packet) -> Bool {
   require @has_flown
+  proved require @has_flown
 
   claim result == (packet is :cutting(_) or ((old self).seeds_left(packet) else 0) > 0)
   claim every other: Pot {
@@ -316,6 +319,7 @@ spec fn has_come_up(before: Game, pot: Pot, plant: PlantId, records: Records) ->
 // What was sown takes the place of each pot's plant, and the other seeds are thrown away.
 pub fn Game.next_season(edit self) {
   require @has_flown
+  proved require @has_flown
 
   claim never panics except [season_after]
   claim every pot in 0..pot_count { has_come_up(old self, pot, @pots[pot], @records) }

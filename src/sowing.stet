@@ -18,6 +18,8 @@ pub fn Sowing.new() -> Sowing { Sowing {} }
 
 // Returns true when the gardener has finished sowing.
 pub fn Sowing.press(edit self, edit game: Game, key: Key) -> Bool {
+  proved require game.has_flown
+
   packets = game.packets()
   warned = @warning.take()
   match key {
