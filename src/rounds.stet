@@ -207,12 +207,8 @@ pub fn plan(layout: Garden, blooms: [Kind; pot_count], hour: Hour) -> Round {
         == if Int(other) < turn { 1 } else { 0 }
     }
 
-    invariant stop_only_at(all, flights)
     invariant keep_out_of_each_others_patches(flights)
     invariant all_choose_best(flights, hour, layout, all)
-    invariant every other in wanderers {
-      is_best_choice(none, other, hour, layout, all, ahead_of(other, flights))
-    }
 
     invariant every flight in flights {
       every stop in flight.stops { flight.guards(stop) }
@@ -231,9 +227,6 @@ pub fn plan(layout: Garden, blooms: [Kind; pot_count], hour: Hour) -> Round {
     invariant every other: Bird {
       flights.count(flight => flight.bird == other) + wanderers[turn..].count_of(other) == 1
     }
-
-    invariant stop_only_at(all, flights)
-    invariant keep_out_of_each_others_patches(flights)
 
     // A circuit guards nothing, so adding one leaves every bird's choice as good as it was.
     invariant all_choose_best(flights, hour, layout, all)
