@@ -2,7 +2,10 @@
 
 ## Open questions
 - Should a garden outlive the program? SPEC.md doesn't mention saving, so nothing is saved, and
-  quitting asks first.
+  `q` asks first.
+- Should Ctrl-C ask too? It ends the game at once, as in most programs, and the garden is lost.
+- Should `q`, `t`, `v` and `w` work with Caps Lock on? Only the pots' letters and `y` do, though the
+  screen shows `A-L` in capitals.
 - Does a patch that exactly breaks even "repay" its cost? Here it does, so the bird stays.
 
 ## What must always hold
@@ -33,6 +36,8 @@
   and feeder. A step costs Ember 2, Jade 3 and Needle 4.
 - The birds choose afresh in each round, in that order. Each takes the free perch that leaves it the
   most, and the lower number wins a tie.
+- A perch's sums in the sidebar suppose that each bird has first pick. The forecast has the real
+  ones.
 
 **Routes and pollen**
 - A defender visits all that it can drink from in its patch. Any other bird makes up to three stops
