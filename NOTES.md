@@ -1,12 +1,7 @@
 # Notes
 
 ## Open questions
-- Should a garden outlive the program? SPEC.md doesn't mention saving, so nothing is saved, and
-  `q` asks first.
-- Should Ctrl-C ask too? It ends the game at once, as in most programs, and the garden is lost.
-- Should `q`, `t`, `v` and `w` work with Caps Lock on? Only the pots' letters and `y` do, though the
-  screen shows `A-L` in capitals.
-- Does a patch that exactly breaks even "repay" its cost? Here it does, so the bird stays.
+None.
 
 ## What must always hold
 1. A bird defends a patch only while the nectar that it can drink there repays the cost of chasing
@@ -18,6 +13,10 @@
 5. The birds do what the forecast showed, so I get the crosses that I arranged.
 6. A seed grows only once, and nothing that I move is lost or ends up on top of something else.
 7. The long violet flower doesn't exist at the start, and is never out of reach for good.
+8. Every commission can be met within its moves, without moving a pot.
+9. A seed from next door has one copy of each gene from each parent, has recorded visits behind it,
+   and grows once at most.
+10. Going next door changes nothing at home but the seeds and records that I bring back.
 
 ## Other rules
 **Flowers**
@@ -34,6 +33,7 @@
   flower that its owner can't drink from.
 - Chasing takes one step for each of the other two birds, plus the steps from the perch to each pot
   and feeder. A step costs Ember 2, Jade 3 and Needle 4.
+- A patch that exactly breaks even repays its cost, so the bird stays.
 - The birds choose afresh in each round, in that order. Each takes the free perch that leaves it the
   most, and the lower number wins a tie.
 - A perch's sums in the sidebar suppose that each bird has first pick. The forecast has the real
@@ -46,13 +46,40 @@
   That's measured in a straight line, not in steps. In a tie, the earlier letter wins, and feeders
   come last.
 - A bird carries only its last flower's pollen. That lasts past a feeder and into the next round,
-  even into a patch that the bird has just taken, but not into the next season.
+  even into a patch that the bird has just taken, but not into the next season, another garden or
+  another try at a commission.
 - A visit with another plant's pollen sets one seed. A plant's own pollen sets none.
 
 **Sowing**
-- A pod holds one bird's seeds from one pair of pots, whichever was the mother. Pods whose parents
-  have more of the three genes between them are listed first.
+- A pod holds one bird's seeds from one pair of pots, whichever was the mother. Pods that were
+  earned next door are listed first, in the order earned, and then those whose parents have more of
+  the three genes between them.
 - What's sown replaces the pot's plant when the season turns. Other plants live on, and unsown seeds
   are thrown away. Sowing nothing takes a second Enter.
 - Wild cuttings can always be sown. They aren't seeds, and their trees name no bird.
 - The game goes on after the wish has bloomed.
+- The album, the wish and "new!" count only what blooms at home.
+
+**Commissions**
+- There are 999, which are met in order, each once. A commission's number alone fixes its garden and
+  its request, and it opens within a second. No season passes next door.
+- Number 1 is a copy of the starting garden, and asks for H × K by Jade. Each other has its own
+  layout, and flowers with two to four strong copies.
+- Numbers 1 to 3 ask for one pod and allow one move, 4 to 9 two and two, and the rest three and
+  three. A pod's two flowers are of different kinds, and it isn't in the starting forecast.
+- From number 4 on, no single move meets the request, and nor does a single swap.
+- Pots can't be lifted or displaced. The moves used are the perches and feeders that stand away from
+  their own starting cells, so a swap uses two, even of the two feeders.
+- A drop on a pot, or one that would use too many moves, is refused, and the thing stays lifted.
+  While it's held over such a cell, the screen shows and forecasts the garden as it stands.
+- A flight that misses a pod records nothing, and the arrangement stays. Going home forgets it.
+- A flight that has every pod earns those pods with all their seeds. The day's visits join the log,
+  which also shows the seeds that stayed next door. The neighbor's 12 plants take the next numbers.
+- The game's number and the commission's decide the genes of those seeds, and use none of the luck
+  at home.
+- Once its answer has been shown, a commission earns and records nothing in that game.
+- Next door there's no advice, and `t` does nothing, since the neighbor's plants have no tree.
+
+**Keys**
+- Command keys are lower case. Only the pots' letters and `y` work in either case.
+- `q` asks first, since a garden isn't saved. Ctrl-C ends the game at once.
