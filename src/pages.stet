@@ -86,11 +86,18 @@ pub fn help(game: Game, edit page: Sheet) {
   ])
 }
 
-// Shows the kinds of flower that have ever bloomed here, with a column for each color.
+// Shows the kinds of flower that have ever bloomed here, with a column for each color and a row
+// for each length.
 pub fn album(game: Game, edit page: Sheet) {
   kinds = genes.all_kinds()
   found = kinds.filter(kind => game.records.first_of(kind) is not none)
   page.heading("Album: {found.size} of {kinds.size} kinds", game.season)
+  for length in genes.Length.all {
+    row = 1 + Int(length) * 6
+    page.write(1, row, "{length.name} ")
+    page.add("─".repeat(sheet.columns - 3 - length.name.size), faint)
+  }
+
   for kind in kinds {
     center = 6 + Int(kind.color()) * 17 / 2
     top = [1, 7, 14][kind.tube]

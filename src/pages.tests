@@ -77,3 +77,14 @@ test "closing a page uncovers the one before it, and pages don't pile up" {
   expect player.press(escape).contains("Family tree")
   expect player.press(escape).contains("Today's seeds")
 }
+
+test "the album names each row above its flowers, however full it is" {
+  var player = if each(false, true) { play_until_wish() } else { Player.new() }
+  lines = player.press("w").lines()
+  for (row, name) in [(1, "short"), (7, "medium"), (13, "long")] {
+    expect lines[row].replace("─", "").trim() == name
+  }
+
+  // The wish is in the last column of the long row.
+  expect lines[17].ends_with("☆") == (player.app.game.wish_season is none)
+}
