@@ -47,3 +47,12 @@ test "no keys can break a screen" (seed: Int) {
     expect app.draw() succeeds
   }
 }
+
+// These were written down before there were commissions.
+test "a game's number and keys grow the flowers that they always have" {
+  var player = Player.new(1), rng = random.new(1)
+  for _ in 0..6 { player.play_season(edit rng) }
+  expect player.app.game.blooms().map(kind => kind.name()).join(", ")
+    == "medium sky, long pink, short blue, short blue, long white, long pink, medium pink, "
+      + "short scarlet, long pink, short sky, medium sky, medium white"
+}
