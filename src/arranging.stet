@@ -61,7 +61,7 @@ fn Arranging.step(edit self, columns: Int, rows: Int) {
 
 // Goes around the perches and the feeders.
 fn next_fixture(current: Thing?) -> Thing {
-  fixtures = garden.all_things().filter(thing => thing is not :pot(_))
+  fixtures = garden.fixtures()
   position = fixtures.find_where(thing => thing == current) else return fixtures[0]
   fixtures[(position + 1) % fixtures.size]
 }

@@ -102,7 +102,7 @@ pub fn Game.new(seed: Int) -> Game {
   claim every plant in result.records.plants { plant.genome.kind() != genes.wish }
 
   var records = Records.new(), pots: [PlantId; pot_count] = [0; pot_count]
-  for pot in 0..pot_count { pots[pot] = records.add_wild(Wild.all[pot * 3 / pot_count]) }
+  for pot in 0..pot_count { pots[pot] = records.add_wild(garden.first_plant(pot)) }
   Game { layout: Garden.new(), records, pots, rng: random.new(seed) }
 }
 

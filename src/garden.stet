@@ -1,4 +1,5 @@
 // Where the pots, perches and feeders stand.
+import ./genes { Wild }
 
 pub const width = 13
 pub const height = 8
@@ -68,6 +69,9 @@ fn thing_in(slot: Slot) -> Thing {
 
 pub fn all_things() -> List<Thing> { List.filled_by(thing_count, slot => thing_in(slot)) }
 
+// The perches and the feeders.
+pub fn fixtures() -> List<Thing> { all_things().filter(thing => thing is not :pot(_)) }
+
 pub type Garden { cells: [Cell; thing_count] }
   // Nothing stands on top of anything else.
   claim every a in 0..thing_count {
@@ -107,6 +111,9 @@ pub fn Garden.new() -> Garden {
     ],
   }
 }
+
+// What grows in a pot of that garden.
+pub fn first_plant(pot: Pot) -> Wild { Wild.all[pot * 3 / pot_count] }
 
 pub fn Garden.cell_of(self, thing: Thing) -> Cell { @cells[thing.slot()] }
 

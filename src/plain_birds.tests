@@ -104,3 +104,22 @@ pub fn Scene.outings(self) -> List<Outing> {
 
   outings
 }
+
+// Lists each of the day's seeds, as its lower pot, its higher pot and its bird.
+pub fn seeds_of(layout: Garden, blooms: [Kind; 12]) -> List<(Int, Int, Bird)> {
+  outings =
+    [Hour.morning, :noon, :evening].flat_map(hour => Scene { layout, blooms, hour }.outings())
+  var seeds = List<(Int, Int, Bird)>()
+  for bird in [Bird.ember, :jade, :needle] {
+    pots = outings
+      .filter(outing => outing.bird == bird)
+      .flat_map(outing => outing.stops)
+      .filter_map(thing => if thing is :pot(pot) { Int(pot) } else { none })
+    for at in 1..pots.size {
+      (from, to) = (pots[at - 1], pots[at])
+      if from != to { seeds.push((min(from, to), max(from, to), bird)) }
+    }
+  }
+
+  seeds
+}
