@@ -119,6 +119,11 @@ pub fn Garden.cell_of(self, thing: Thing) -> Cell { @cells[thing.slot()] }
 
 pub fn Garden.thing_at(self, cell: Cell) -> Thing? { thing_in(try @cells.find(cell)) }
 
+// Counts the perches and feeders that stand away from their cells in `start`.
+pub fn Garden.moves_from(self, start: Garden) -> Int {
+  fixtures().count(thing => @cell_of(thing) != start.cell_of(thing))
+}
+
 // The thing is in its new cell, whatever stood there has its old place, and the rest are as before.
 pub spec fn is_moved(before: Garden, after: Garden, thing: Thing, to: Cell) -> Bool {
   after.cell_of(thing) == to and every other: Thing {

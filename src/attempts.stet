@@ -1,0 +1,31 @@
+// The gardener's arrangement of a neighbor's garden, where only a few perches and feeders may move.
+import ./commissions { Commission, Pod }
+import ./garden { Cell, Garden, Thing }
+
+// `too_many_moves` has the number that would be used.
+pub type Refusal = pots_stay | too_many_moves(Int)
+
+pub type Attempt { pub readonly commission: Commission, pub readonly layout: Garden }
+
+pub fn Attempt.new(take commission: Commission) -> Attempt {
+  Attempt { layout: commission.start, commission }
+}
+
+pub fn Attempt.moves_used(self) -> Int { @layout.moves_from(@commission.start) }
+
+pub fn Attempt.missing(self) -> List<Pod> { @commission.missing(@layout) }
+
+// Puts a thing in a cell as at home, or else changes nothing and returns the reason.
+pub fn Attempt.move(edit self, thing: Thing, to: Cell) -> Refusal? {
+  if thing is :pot(_) or @layout.thing_at(to) is some(:pot(_)) { return :pots_stay }
+
+  var layout = copy @layout
+  layout.move(thing, to)
+  moves = layout.moves_from(@commission.start)
+  if moves > commissions.size_of(@commission.number) { return :too_many_moves(moves) }
+
+  @layout = layout
+  none
+}
+
+pub fn Attempt.arrange_answer(edit self) { @layout = @commission.answer }
