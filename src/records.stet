@@ -3,14 +3,15 @@
 //
 // Only this module can make a seed, and it only does so as it records a visit.
 import ./birds { Bird, Hour }
-import ./genes { Genome, Tosses, Wild, is_child_of }
+import ./commissions { Number }
+import ./genes { Genome, Kind, Tosses, Wild, is_child_of }
 
 pub type PlantId = Size
 pub type VisitId = Size
 pub type SeedId = Size
 
-// A wild plant has no seed.
-pub data Plant { genome: Genome, seed: SeedId? }
+// A wild plant has no seed. Nor has a neighbor's, which has its commission's number.
+pub data Plant { genome: Genome, seed: SeedId?, commission: Number? = none }
 
 pub data Visit { season: Int, hour: Hour, bird: Bird, plant: PlantId }
 
@@ -50,6 +51,10 @@ pub type Records {
   claim every visit in @visits { visit.plant < @plants.size }
   claim every seed in @seeds { has_its_parents_genes(seed, @plants) }
   claim every seed in @seeds { was_carried(seed, @visits) }
+  // No pollen travels from one garden to another.
+  claim every seed in @seeds {
+    @plants[seed.mother].commission == @plants[seed.father].commission
+  }
   // A seedling has its seed's genes, and is younger than both of its parents.
   claim every id, plant in @plants {
     if plant.seed is some(seed) {
@@ -85,8 +90,13 @@ pub fn Records.add_wild(edit self, wild: Wild) -> PlantId {
   @plants.size - 1
 }
 
-// Records a visit. If the bird's last flower of the season was another plant, that sets a seed,
-// whose genes the tosses decide.
+pub fn Records.add_next_door(edit self, commission: Number, kind: Kind) -> PlantId {
+  @plants.push(Plant { genome: kind.genome(), seed: none, commission })
+  @plants.size - 1
+}
+
+// Records a visit. If the bird's last flower of the season was another plant in the same garden,
+// that sets a seed, whose genes the tosses decide.
 pub fn Records.add_visit(edit self, visit: Visit, tosses: Tosses) {
   require visit.plant < @plants.size
   claim @visits == old @visits + [visit]
@@ -96,6 +106,7 @@ pub fn Records.add_visit(edit self, visit: Visit, tosses: Tosses) {
   pickup = last else return
   father = @visits[pickup].plant
   if @visits[pickup].season != visit.season or father == visit.plant { return }
+  if @plants[father].commission != @plants[visit.plant].commission { return }
 
   @seeds.push(Seed {
     genome: genes.cross(@plants[visit.plant].genome, @plants[father].genome, tosses),
@@ -116,14 +127,14 @@ pub fn Records.grow(edit self, seed: SeedId) -> PlantId {
   @plants.size - 1
 }
 
-pub fn Records.kind_of(self, plant: PlantId) -> genes.Kind { @plants[plant].genome.kind() }
+pub fn Records.kind_of(self, plant: PlantId) -> Kind { @plants[plant].genome.kind() }
 
-// Returns the seed that a plant grew from, or none if it's wild.
+// Returns the seed that a plant grew from, or none if it's wild or a neighbor's.
 pub fn Records.origin_of(self, plant: PlantId) -> Seed? {
   @plants[plant].seed.map(seed => @seeds[seed])
 }
 
-// Returns the earliest plant of this kind, or none if there has never been one.
-pub fn Records.first_of(self, kind: genes.Kind) -> PlantId? {
-  @plants.find_where(plant => plant.genome.kind() == kind)
+// Returns the earliest plant of this kind at home, or none if there has never been one.
+pub fn Records.first_of(self, kind: Kind) -> PlantId? {
+  @plants.find_where(plant => plant.commission is none and plant.genome.kind() == kind)
 }

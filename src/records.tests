@@ -36,3 +36,22 @@ test "pollen doesn't last until the next season, or set seed on its own plant" {
   expect after([(1, :jade, scarlet), (2, :jade, white)]).seeds.is_empty()
   expect after([(1, :jade, scarlet), (1, :jade, scarlet)]).seeds.is_empty()
 }
+
+test "pollen doesn't travel from one garden to another, even in the same season" {
+  var records = after([])
+  first = records.add_next_door(1, Wild.blue.kind)
+  second = records.add_next_door(2, Wild.blue.kind)
+  third = records.add_next_door(2, Wild.white.kind)
+  for plant in [first, second, third, scarlet] {
+    records.add_visit(Visit { season: 1, hour: :morning, bird: :jade, plant }, 0)
+  }
+
+  expect crosses(records) == [(:jade, second, third)]
+}
+
+test "a kind that only a neighbor has hasn't bloomed at home" {
+  var records = after([])
+  lilac = Kind { red: 1, blue: 1, tube: 0 }
+  _ = records.add_next_door(2, lilac)
+  expect records.first_of(lilac) is none
+}
