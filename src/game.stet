@@ -1,22 +1,29 @@
 // The turn of the seasons. In each, the gardener arranges the garden, the birds fly for a day, and
 // the gardener sows some of the seeds. Those all bloom together as the next season begins.
+// While arranging, the gardener may also earn seeds by meeting commissions next door.
 import random { Rng }
+import ./attempts { Attempt }
 import ./birds { Bird, Hour }
+import ./commissions { Commission, Number, Pod }
 import ./garden { Cell, Garden, Pot, Thing, pot_count }
 import ./genes { Kind, Wild }
 import ./records { PlantId, Records, Seed, SeedId, Visit, is_only_added_to }
 import ./rounds { Cross, Round }
 
+// A pod from next door. `parents` are the plants in its two pots there.
+pub data Earned { commission: Number, pod: Pod, parents: (PlantId, PlantId) }
+
 // What the gardener can sow from. A pod has the seeds of one bird's crosses between two pots, in
 // either direction, and the lower pot comes first. Wild cuttings never run out, so no gene can be
 // lost for good.
-pub type Packet = pod(Pot, Pot, Bird) | cutting(Wild)
+pub type Packet = pod(Pot, Pot, Bird) | earned(Earned) | cutting(Wild)
 
 // Sorts the more promising packets first: those whose parents have more of the three genes between
-// them, and then more strong copies.
+// them, and then more strong copies. Earned pods all tie, ahead of the rest.
 pub fn Packet.rank(self, blooms: [Kind; pot_count]) -> (Int, Int) {
   (a, b) = match self {
     :pod(first, second, _) => (blooms[first], blooms[second])
+    :earned(_) => return (-1, 0)
     :cutting(wild) => (wild.kind, wild.kind)
   }
 
@@ -31,10 +38,17 @@ type Sowing { packet: Packet, seed: SeedId? }
 
 // The seed's parents are the plants in the pod's two pots, and its bird is the pod's.
 spec fn belongs_in(seed: Seed, packet: Packet, pots: [PlantId; pot_count]) -> Bool {
-  packet is :pod(first, second, bird)
-    and seed.bird == bird
-    and ((seed.mother == pots[first] and seed.father == pots[second])
-      or (seed.mother == pots[second] and seed.father == pots[first]))
+  match packet {
+    :pod(first, second, bird) => is_cross_of(seed, pots[first], pots[second], bird)
+    :earned(earned) => is_cross_of(seed, earned.parents.0, earned.parents.1, earned.pod.bird)
+    :cutting(_) => false
+  }
+}
+
+spec fn is_cross_of(seed: Seed, one: PlantId, other: PlantId, bird: Bird) -> Bool {
+  seed.bird == bird
+    and ((seed.mother == one and seed.father == other)
+      or (seed.mother == other and seed.father == one))
 }
 
 // The seed is one of this pod's, and hasn't grown yet.
@@ -65,21 +79,33 @@ pub type Game {
   pub readonly has_flown: Bool = false,
   // The season in which the wish first bloomed.
   pub readonly wish_season: Int? = none,
+  // This is none once the last has been met.
+  pub readonly next_commission: Number?,
+  pub readonly has_seen_answer: Bool = false,
   // This season's seeds that haven't been sown.
   tin: Tin = Map(),
   sown: [Sowing?; pot_count] = [none; pot_count],
+  // This is only for home. Each commission gets its own from the game's number, `seed`.
   rng: Rng,
+  seed: Int,
 }
-  claim every plant in @pots { plant < @records.plants.size }
+  claim every plant in @pots {
+    plant < @records.plants.size and @records.plants[plant].commission is none
+  }
   // No plant is in two pots.
   claim every a in 0..pot_count {
     every b in 0..pot_count {
       if a != b { @pots[a] != @pots[b] }
     }
   }
-  // No visit is dated in the future, so the birds start each day with no pollen.
+  // No visit is dated in the future, so the birds start each day at home with no pollen.
   claim every visit in @records.visits {
-    visit.season < @season or (@has_flown and visit.season == @season)
+    is_next_door = @records.plants[visit.plant].commission is not none
+    visit.season < @season or ((@has_flown or is_next_door) and visit.season == @season)
+  }
+  // Only commissions that were met are on record, so they start with none next door either.
+  claim every plant in @records.plants {
+    if plant.commission is some(met) and @next_commission is some(next) { met < next }
   }
   // Each seed that the gardener holds, in the tin or in a pot, is what its pod says and can grow.
   claim every packet, ids in @tin {
@@ -91,19 +117,30 @@ pub type Game {
   // No seed is in two places.
   claim every id: SeedId { copies_held(@tin, @sown, id) <= 1 }
   // No seed keeps until the next season.
+  claim every method {
+    if @season != old @season { @tin.is_empty() and not @has_sown() }
+  }
+  // Until the birds fly at home, the only seeds are those from next door, and none is sown.
   claim if not @has_flown {
-    @tin.is_empty() and every sowing in @sown { sowing is none }
+    (every packet, _ in @tin { packet is :earned(_) }) and every sowing in @sown { sowing is none }
   }
   // The game never swaps its records for others.
   claim every method { is_only_added_to((old self).records, @records) }
 
-pub fn Game.new(seed: Int) -> Game {
+pub fn Game.new(seed: Int, first_commission: Number = 1) -> Game {
   // The wish doesn't exist yet.
   claim every plant in result.records.plants { plant.genome.kind() != genes.wish }
 
   var records = Records.new(), pots: [PlantId; pot_count] = [0; pot_count]
   for pot in 0..pot_count { pots[pot] = records.add_wild(garden.first_plant(pot)) }
-  Game { layout: Garden.new(), records, pots, rng: random.new(seed) }
+  Game {
+    layout: Garden.new(),
+    records,
+    pots,
+    next_commission: first_commission,
+    rng: random.new(seed),
+    seed,
+  }
 }
 
 pub fn Game.bloom(self, pot: Pot) -> Kind { @records.kind_of(@pots[pot]) }
@@ -142,7 +179,7 @@ spec fn have_parents_in(seeds: [Seed], first: SeedId, pots: [PlantId; pot_count]
   every id in first..seeds.size { pots.has(seeds[id].mother) and pots.has(seeds[id].father) }
 }
 
-// This season's visits and seeds only involve the plants that are in the pots.
+// This season's visits and seeds in one garden only involve the plants that are in the pots.
 spec fn stays_in_pots(
   records: Records,
   season: Int,
@@ -150,7 +187,8 @@ spec fn stays_in_pots(
   pots: [PlantId; pot_count],
 ) -> Bool {
   have_parents_in(records.seeds, first_seed, pots) and every visit in records.visits {
-    if visit.season == season { pots.has(visit.plant) }
+    is_here = records.plants[visit.plant].commission == records.plants[pots[0]].commission
+    if visit.season == season and is_here { pots.has(visit.plant) }
   }
 }
 
@@ -176,43 +214,58 @@ pub fn Game.fly(edit self) {
     is_planned(@records.visits[id], (old self).day(), @pots)
   }
 
-  // The gardener gets each of the day's seeds, and no other.
+  // The gardener gets each of the day's seeds and no other, and keeps those that were earned.
   claim every id: SeedId {
-    copies_in(@tin, id) == Int((old self).records.seeds.size <= id < @records.seeds.size)
+    copies_in(@tin, id) - copies_in(old @tin, id)
+      == Int((old self).records.seeds.size <= id < @records.seeds.size)
   }
 
   first_seed = @records.seeds.size
-  for round in @day() {
-    for flight in round.flights {
-      for stop in flight.stops {
-        invariant stays_in_pots(@records, @season, first_seed, @pots)
-
-        :pot(pot) = stop.thing else continue
-        visit = Visit { season: @season, hour: round.hour, bird: flight.bird, plant: @pots[pot] }
-        @records.add_visit(visit, genes.toss(edit @rng))
-      }
-    }
-  }
-
-  @tin = gather(@records.seeds, first_seed, @pots)
+  record_day(edit @records, @day(), @season, @pots, edit @rng)
+  gather(edit @tin, @records.seeds, first_seed, @pots)
   @has_flown = true
 }
 
+fn record_day(
+  edit records: Records,
+  day: [Round],
+  season: Int,
+  pots: [PlantId; pot_count],
+  edit rng: Rng,
+) {
+  spec first_seed = records.seeds.size
+  for round in day {
+    for flight in round.flights {
+      for stop in flight.stops {
+        invariant stays_in_pots(records, season, first_seed, pots)
+
+        :pot(pot) = stop.thing else continue
+        visit = Visit { season, hour: round.hour, bird: flight.bird, plant: pots[pot] }
+        records.add_visit(visit, genes.toss(edit rng))
+      }
+    }
+  }
+}
+
 // Sorts the seeds from `first` on into their pods.
-fn gather(seeds: [Seed], first: SeedId, pots: [PlantId; pot_count]) -> Tin {
+fn gather(edit tin: Tin, seeds: [Seed], first: SeedId, pots: [PlantId; pot_count]) {
   require first <= seeds.size
   proved require have_parents_in(seeds, first, pots)
-  claim every packet, ids in result {
+  claim every packet, ids in tin {
     every id in ids {
-      first <= id < seeds.size and belongs_in(seeds[id], packet, pots)
+      ((old tin).get(packet) is some(had) and had.has(id))
+        or (first <= id < seeds.size and belongs_in(seeds[id], packet, pots))
     }
   }
 
-  claim every id: SeedId { copies_in(result, id) == Int(first <= id < seeds.size) }
+  claim every id: SeedId {
+    copies_in(tin, id) == copies_in(old tin, id) + Int(first <= id < seeds.size)
+  }
 
-  var tin: Tin = Map()
   for id in first..seeds.size {
-    invariant every other: SeedId { copies_in(tin, other) == Int(first <= other < id) }
+    invariant every other: SeedId {
+      copies_in(tin, other) == copies_in(old tin, other) + Int(first <= other < id)
+    }
 
     seed = seeds[id]
     cross = Cross {
@@ -223,8 +276,6 @@ fn gather(seeds: [Seed], first: SeedId, pots: [PlantId; pot_count]) -> Tin {
 
     tin.get_or_insert(pod_of(cross), []).push(id)
   }
-
-  tin
 }
 
 fn pot_of(plant: PlantId, pots: [PlantId; pot_count]) -> Pot {
@@ -233,15 +284,71 @@ fn pot_of(plant: PlantId, pots: [PlantId; pot_count]) -> Pot {
   pots.find(plant) else panic("the birds only visit plants that are in pots")
 }
 
+// How a flight next door ends. A commission that's met after its answer was shown earns nothing.
+pub type Outcome = missing(List<Pod>) | earned(List<Earned>) | met_with_answer
+
+// Gives up what the next commission would earn.
+pub fn Game.see_answer(edit self) { @has_seen_answer = true }
+
+// Lets the birds fly in the neighbor's garden.
+pub fn Game.fly_next_door(edit self, attempt: Attempt) -> Outcome {
+  require not @has_flown and @next_commission == attempt.commission.number
+  proved require not @has_flown and @next_commission == attempt.commission.number
+
+  missing = attempt.missing()
+  if not missing.is_empty() { return :missing(missing) }
+
+  commission = attempt.commission
+  @next_commission = Number.of(commission.number + 1)
+  if replace(edit @has_seen_answer, false) { return :met_with_answer }
+
+  var pots: [PlantId; pot_count] = [0; pot_count]
+  for pot, kind in commission.blooms { pots[pot] = @records.add_next_door(commission.number, kind) }
+
+  first_seed = @records.seeds.size
+  day = rounds.plan_day(attempt.layout, commission.blooms)
+  var rng = random.stream(@seed, commission.number), harvest: Tin = Map()
+  record_day(edit @records, day, @season, pots, edit rng)
+  gather(edit harvest, @records.seeds, first_seed, pots)
+  :earned(bring_home(edit @tin, harvest, commission, pots))
+}
+
+// Puts the pods that were asked for in the tin, and leaves the rest of the harvest.
+fn bring_home(
+  edit tin: Tin,
+  take harvest: Tin,
+  commission: Commission,
+  pots: [PlantId; pot_count],
+) -> List<Earned> {
+  var all = List<Earned>()
+  for pod in commission.request {
+    earned = Earned {
+      commission: commission.number,
+      pod,
+      parents: (pots[pod.first], pots[pod.second]),
+    }
+
+    ids = harvest.swap_remove(:pod(pod.first, pod.second, pod.bird))
+      else panic("the birds set the seeds that were forecast")
+    tin.get_or_insert(:earned(earned), []).append(ids)
+    all.push(earned)
+  }
+
+  all
+}
+
 // Counts the ways, out of `genes.toss_count`, in which a packet gives each kind of flower.
 pub fn Game.odds(self, packet: Packet) -> Map<Kind, Int> {
   match packet {
     :pod(first, second, _) => genes.odds(@bloom(first), @bloom(second))
+    :earned(earned) =>
+      genes.odds(@records.kind_of(earned.parents.0), @records.kind_of(earned.parents.1))
     :cutting(wild) => Map.of_pairs([(wild.kind, genes.toss_count)])
   }
 }
 
-// Lists the pods, with the most promising first, and then the cuttings.
+// Lists the pods in the order earned, then those from home with the most promising first, and then
+// the cuttings.
 pub fn Game.packets(self) -> List<Packet> {
   pods = @tin.keys().sorted_by(packet => packet.rank(@blooms()))
   pods + Wild.all.map(wild => Packet.cutting(wild))
@@ -288,7 +395,7 @@ pub fn Game.sow(edit self, pot: Pot, packet: Packet) -> Bool {
   claim @layout == old @layout and @pots == old @pots and identical(@records, old @records)
 
   var seed: SeedId? = none
-  if packet is :pod(_, _, _) {
+  if packet is not :cutting(_) {
     edit seeds = @tin.get(packet) else return false
     seed = seeds.pop() else return false
   }
@@ -345,7 +452,8 @@ pub fn Game.next_season(edit self) {
     sowing = @sown[pot].take() else continue
     @pots[pot] = match sowing.packet {
       :cutting(wild) => @records.add_wild(wild)
-      :pod(_, _, _) => @records.grow(sowing.seed else panic("sowing from a pod takes a seed"))
+      :pod(_, _, _) | :earned(_) =>
+        @records.grow(sowing.seed else panic("sowing from a pod takes a seed"))
     }
   }
 

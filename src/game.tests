@@ -1,3 +1,5 @@
+import ./plain_birds
+
 // The blue flower in pot E takes B's place in Ember's patch, and he comes to it from scarlet C.
 fn after_first_cross(seed: Int = 1) -> Game {
   var game = Game.new(seed)
@@ -101,7 +103,7 @@ fn planned_visits(game: Game) -> List<Visit> {
   })))
 }
 
-type Step = move(Thing, Cell) | sow(Pot, u8) | unsow(Pot) | advance
+type Step = move(Thing, Cell) | sow(Pot, u8) | unsow(Pot) | meet | advance
 
 test "whatever the gardener does, the seeds are the forecast's, and none is lost or doubled" (
   seed: Int,
@@ -116,6 +118,12 @@ test "whatever the gardener does, the seeds are the forecast's, and none is lost
         _ = game.sow(pot, packets[choice % packets.size])
       }
       :unsow(pot) => game.unsow(pot)
+      :meet => if not game.has_flown {
+        attempt = answered(game)
+        forecast = commissions.forecast(attempt.layout, attempt.commission.blooms)
+        gathered += forecast.count(pod => attempt.commission.request.has(pod))
+        _ = meet(edit game)
+      }
       :advance if game.has_flown => {
         game.next_season()
         gathered = 0
@@ -125,7 +133,7 @@ test "whatever the gardener does, the seeds are the forecast's, and none is lost
         (before, visits_before) = (game.records.seeds.size, game.records.visits.size)
         game.fly()
         expect game.records.visits[visits_before..] == planned_visits(game)
-        gathered = forecast.size
+        gathered += forecast.size
         expect game.records.seeds[before..].map(set => (set.mother, set.father, set.bird))
           == forecast.map(cross => (game.pots[cross.mother], game.pots[cross.father], cross.bird))
       }
@@ -221,4 +229,98 @@ test "the wish is marked in the season when it first blooms, and stays marked" {
   first = game.season
   play_season(edit game, edit rng, 100)
   expect game.wish_season == first
+}
+
+fn answered(game: Game) -> Attempt {
+  var attempt = Attempt.new(Commission.new(game.next_commission else panic("none are left")))
+  attempt.arrange_answer()
+  attempt
+}
+
+fn meet(edit game: Game) -> List<Earned> {
+  :earned(pods) = game.fly_next_door(answered(game)) else panic("it earned nothing")
+  pods
+}
+
+test "a flight next door that misses a pod changes nothing" {
+  var game = Game.new(1, 10)
+  commission = Commission.new(10)
+  expect game.fly_next_door(Attempt.new(commission)) == Outcome.missing(commission.request)
+  expect game.next_commission == 10 and game.records == Game.new(1).records and game.tin.is_empty()
+}
+
+test "a commission whose answer was seen is met for nothing, and the next one earns again" {
+  var game = Game.new(1)
+  game.see_answer()
+  expect game.fly_next_door(Attempt.new(Commission.new(1))) is :missing(_)
+  expect game.fly_next_door(answered(game)) is :met_with_answer
+  expect game.next_commission == 2 and game.records == Game.new(1).records and game.tin.is_empty()
+  expect meet(edit game).size == 1
+}
+
+test "every commission earns the plain rules' seeds for the pods that it asks for, and no others" {
+  var game = Game.new(1, each(1..=999))
+  attempt = answered(game)
+  commission = attempt.commission
+  earned = meet(edit game)
+  expect earned.map(one => one.pod) == commission.request
+  expect game.tin.keys() == earned.map(one => Packet.earned(one))
+
+  seeds = plain_birds.seeds_of(attempt.layout, commission.blooms)
+  expect game.records.seeds.size == seeds.size
+  for one in earned {
+    Pod { first, second, bird } = one.pod
+    expect game.seeds_left(:earned(one)) == seeds.count(set => set == (first, second, bird))
+    expect game.odds(:earned(one))
+      == genes.odds(commission.blooms[first], commission.blooms[second])
+  }
+}
+
+test "earned pods are listed in the order earned, ahead of home's, and keep for one season" {
+  var game = Game.new(1, 3)
+  earned = meet(edit game) + meet(edit game) + meet(edit game)
+  game.fly()
+  expect earned.map(one => one.commission) == [3, 4, 4, 5, 5]
+  expect game.packets()[..5] == earned.map(one => Packet.earned(one))
+  expect game.packets()[5..] == {
+    var plain = Game.new(1)
+    plain.fly()
+    plain.packets()
+  }
+
+  expect game.sow(0, :earned(earned[1]))
+  game.next_season()
+  expect game.packets().all(packet => packet is :cutting(_))
+  seed = game.records.origin_of(game.pots[0]) else panic("it grew from a seed")
+  expect Set.of([seed.mother, seed.father]) == Set.of([earned[1].parents.0, earned[1].parents.1])
+}
+
+test "meeting commissions changes none of the luck at home" (seed: Int, first: u8) {
+  var games = [after_first_cross(seed), Game.new(seed, Int(first) + 1)]
+  games[1].move(:pot(4), games[1].layout.cell_of(:pot(1)))
+  _ = meet(edit games[1])
+  games[1].fly()
+  for _ in 0..3 {
+    for edit game in games {
+      for pot in [0, 2, 3] {
+        _ = game.sow(pot, game.packets().filter(packet => packet is not :earned(_))[0])
+      }
+
+      game.next_season()
+    }
+
+    expect games[0].blooms() == games[1].blooms()
+    _ = meet(edit games[1])
+    for edit game in games { game.fly() }
+  }
+}
+
+fn luck_next_door(seed: Int) -> List<genes.Genome> {
+  var game = Game.new(seed, 10)
+  for _ in 0..3 { _ = meet(edit game) }
+  game.records.seeds.map(set => set.genome)
+}
+
+test "the game's number decides the genes of the seeds next door" {
+  expect luck_next_door(1) == luck_next_door(1) and luck_next_door(1) != luck_next_door(2)
 }

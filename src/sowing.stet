@@ -1,7 +1,7 @@
 // The screen on which the gardener chooses which seeds to sow, and in which pots.
 import extra/tui { Key }
 import ./art
-import ./game { Game, Packet }
+import ./game { Earned, Game, Packet }
 import ./garden { Pot, pot_count, pot_letter }
 import ./genes { Kind }
 import ./sheet { Sheet, faint, gold }
@@ -64,6 +64,10 @@ pub fn Sowing.draw(self, game: Game, edit page: Sheet) {
   for pot in 0..pot_count { paint_pot(edit page, list_top + pot, game, pot) }
 
   paint_odds(edit page, game.odds(packets[@selected]))
+  if packets[@selected] is :earned(earned) {
+    page.write(26, odds_top, "This pod is commission {earned.commission}'s.", faint)
+  }
+
   match @warning {
     some(:empty_pod) =>
       page.write(1, 22, "That pod is empty. A pot's letter takes its seed back out.", gold)
@@ -91,16 +95,30 @@ fn paint_packet(edit page: Sheet, row: Int, game: Game, packet: Packet, is_selec
     page.write(0, row, "▸", gold)
   }
 
+  if packet is not :cutting(_) {
+    left = game.seeds_left(packet) else panic("a pod stays in the tin until the season ends")
+    page.write(2, row, "{left}", if left == 0 { faint } else { sheet.ink })
+  }
+
   match packet {
     :pod(first, second, bird) => {
-      left = game.seeds_left(packet) else panic("a pod stays in the tin until the season ends")
-      page.write(2, row, "{left}", if left == 0 { faint } else { sheet.ink })
       page.write(4, row, "{pot_letter(first)}")
       art.add_flower(edit page, game.bloom(first))
       page.write(24, row, "×", faint)
       page.write(26, row, "{pot_letter(second)}")
       art.add_flower(edit page, game.bloom(second))
       page.write(46, row, bird.title, art.plumage(bird))
+    }
+    // The flowers' glyphs make way for the commission's number.
+    :earned(Earned { commission, pod, parents }) => {
+      (first, second) = (game.records.kind_of(parents.0), game.records.kind_of(parents.1))
+      page.write(4, row, "№{commission}", gold)
+      page.write(9, row, "{pot_letter(pod.first)} ")
+      page.add(first.name(), art.petal(first))
+      page.add(" × ", faint)
+      page.add("{pot_letter(pod.second)} ")
+      page.add(second.name(), art.petal(second))
+      page.write(46, row, pod.bird.title, art.plumage(pod.bird))
     }
     :cutting(wild) => {
       page.write(2, row, "∞  ", faint)
@@ -119,6 +137,8 @@ fn paint_pot(edit page: Sheet, row: Int, game: Game, pot: Pot) {
       page.add(" ↳  ", gold)
       match packet {
         :pod(first, second, _) => page.add("seed of {pot_letter(first)} × {pot_letter(second)}")
+        :earned(Earned { commission, pod, .. }) =>
+          page.add("seed of №{commission} {pot_letter(pod.first)} × {pot_letter(pod.second)}")
         :cutting(wild) => page.add("wild {wild.kind.name()}")
       }
     }
