@@ -110,7 +110,9 @@ fn App.press_in_stage(edit self, key: Key) {
 pub fn App.is_animating(self) -> Bool { @stage is :flying(_) and @overlays.is_empty() }
 
 pub fn App.tick(edit self) {
-  if edit @stage is :flying(flying) and flying.advance(@game) { @stage = :sowing(Sowing.new()) }
+  if edit @stage is :flying(flying) and flying.advance(@game.day()) {
+    @stage = :sowing(Sowing.new())
+  }
 }
 
 pub fn App.draw(self) -> Sheet {
@@ -132,7 +134,7 @@ pub fn App.draw(self) -> Sheet {
 fn App.draw_stage(self, edit page: Sheet) {
   match @stage {
     :arranging => @arranging.draw(@game, edit page)
-    :flying(flying) => flying.draw(@game, edit page)
+    :flying(flying) => flying.draw(@game.layout, @game.blooms(), @game.season, edit page)
     :sowing(sowing) => sowing.draw(@game, edit page)
     :blooming(blooming) => blooming.draw(@game, edit page)
   }

@@ -4,9 +4,10 @@ import ./advice
 import ./birds { Hour }
 import ./forecast
 import ./game { Game }
-import ./garden { Cell, Garden, Pot, Thing }
+import ./garden { Cell, Garden, Pot, Thing, pot_count }
+import ./genes { Kind }
 import ./lawn
-import ./rounds
+import ./rounds { Round }
 import ./sheet { Sheet }
 import ./sidebar
 
@@ -34,23 +35,35 @@ pub fn Arranging.pointed_pot(self, game: Game) -> Pot? {
 pub fn Arranging.press(edit self, edit game: Game, key: Key) {
   proved require not game.has_flown
 
+  if @dropped_by(key) is some(thing) {
+    game.move(thing, @cursor)
+    @let_go()
+  } else {
+    @point_or_lift(game.layout, key)
+  }
+}
+
+// Returns the thing that this key would put down at the cursor.
+pub fn Arranging.dropped_by(self, key: Key) -> Thing? {
+  if key is :char(' ') | :enter { @carried } else { none }
+}
+
+pub fn Arranging.let_go(edit self) { @carried = none }
+
+// Takes the keys that don't put anything down.
+pub fn Arranging.point_or_lift(edit self, layout: Garden, key: Key) {
   match key {
     :left => @step(-1, 0)
     :right => @step(1, 0)
     :up => @step(0, -1)
     :down => @step(0, 1)
-    :tab => @cursor = game.layout.cell_of(next_fixture(game.layout.thing_at(@cursor)))
-    :escape => if @carried.take() is some(thing) { @cursor = game.layout.cell_of(thing) }
-    :char(' ') | :enter if @carried is some(thing) => {
-      game.move(thing, @cursor)
-      @carried = none
-    }
-    :char(' ') => @carried = game.layout.thing_at(@cursor)
+    :tab => @cursor = layout.cell_of(next_fixture(layout.thing_at(@cursor)))
+    :escape => if @carried.take() is some(thing) { @cursor = layout.cell_of(thing) }
+    :char(' ') => @carried = layout.thing_at(@cursor)
     :char('1') => @hour = :morning
     :char('2') => @hour = :noon
     :char('3') => @hour = :evening
-    :char(letter) if garden.pot_named(letter) is some(pot) =>
-      @cursor = game.layout.cell_of(:pot(pot))
+    :char(letter) if garden.pot_named(letter) is some(pot) => @cursor = layout.cell_of(:pot(pot))
     else => {}
   }
 }
@@ -69,10 +82,25 @@ fn next_fixture(current: Thing?) -> Thing {
 pub fn Arranging.draw(self, game: Game, edit page: Sheet) {
   layout = @preview(game)
   blooms = game.blooms()
-  day = rounds.plan_day(layout, blooms)
-  pointed_at = layout.thing_at(@cursor)
+  pot = @pointed_pot(game)
 
   page.heading("Bred by Hummingbirds", game.season)
+  day = rounds.plan_day(layout, blooms)
+  @paint_garden(edit page, layout, blooms, day)
+  if pot is some(pointed) { sidebar.paint_origin(edit page, game, pointed) }
+  page.write(1, 22, advice.for_garden(blooms, day, pot), sheet.gold)
+  @paint_keys(edit page, [("t", "tree")])
+}
+
+// Paints what's the same at home and next door: the lawn, the forecast and the sidebar.
+pub fn Arranging.paint_garden(
+  self,
+  edit page: Sheet,
+  layout: Garden,
+  blooms: [Kind; pot_count],
+  day: [Round],
+) {
+  pointed_at = layout.thing_at(@cursor)
   forecast.paint_hours(edit page, @hour)
   lawn.paint_ground(edit page)
   if pointed_at is some(:perch(_)) { lawn.paint_reach(edit page, @cursor) }
@@ -81,19 +109,22 @@ pub fn Arranging.draw(self, game: Game, edit page: Sheet) {
   lawn.paint_things(edit page, layout, blooms)
   forecast.paint_birds(edit page, layout, blooms, day, @hour)
 
-  page.write(1, 22, advice.for_garden(blooms, day, @pointed_pot(game)), sheet.gold)
-  sidebar.paint_thing(edit page, game, layout, pointed_at, @hour)
+  sidebar.paint_thing(edit page, layout, blooms, pointed_at, @hour)
   sidebar.paint_seeds(edit page, blooms, rounds.crosses(day), pointed_at)
+}
 
+// `own_keys` are those that only work in this garden.
+pub fn Arranging.paint_keys(self, edit page: Sheet, own_keys: [(Str, Str)]) {
   if @carried is none {
-    page.keys([
+    var keys: List<(Str, Str)> = [
       ("←↑↓→ A-L Tab", "point"),
       ("Space", "lift"),
       ("1-3", "hour"),
       ("Enter", "fly"),
-      ("t", "tree"),
-      ("?", "help"),
-    ])
+    ]
+    keys.extend(own_keys)
+    keys.push(("?", "help"))
+    page.keys(keys)
   } else {
     page.keys([("←↑↓→ A-L Tab", "carry"), ("Space", "put down, or swap"), ("Esc", "put back")])
   }

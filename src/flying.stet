@@ -3,9 +3,8 @@
 import ./art
 import ./birds { Bird, Hour }
 import ./forecast
-import ./game { Game }
-import ./garden { Pot }
-import ./genes
+import ./garden { Garden, Pot, pot_count }
+import ./genes { Kind }
 import ./lawn { Point }
 import ./patches
 import ./rounds { Flight, Round }
@@ -27,9 +26,9 @@ pub type Flying { hour: Hour = :morning, tick: Size = 0 }
 pub fn Flying.new() -> Flying { Flying {} }
 
 // Returns true when the day is over.
-pub fn Flying.advance(edit self, game: Game) -> Bool {
+pub fn Flying.advance(edit self, day: [Round]) -> Bool {
   @tick += 1
-  if game.day()[Int(@hour)].flights.any(flight => @tick < poses(flight).size) { return false }
+  if day[Int(@hour)].flights.any(flight => @tick < poses(flight).size) { return false }
 
   @hour = Hour.all.get(Int(@hour) + 1) else return true
   @tick = 0
@@ -89,15 +88,14 @@ fn pollen_on(bird: Bird, done: [Round]) -> Pot? {
   stops.filter_map(stop => if stop.thing is :pot(pot) { pot } else { none }).last()
 }
 
-pub fn Flying.draw(self, game: Game, edit page: Sheet) {
-  day = game.day()
+pub fn Flying.draw(self, layout: Garden, blooms: [Kind; pot_count], season: Int, edit page: Sheet) {
+  day = rounds.plan_day(layout, blooms)
   done = @so_far(day)
-  blooms = game.blooms()
 
   lawn.paint_ground(edit page)
   lawn.paint_round(edit page, done[Int(@hour)])
-  lawn.paint_things(edit page, game.layout, blooms)
-  forecast.paint_birds(edit page, game.layout, blooms, day, @hour)
+  lawn.paint_things(edit page, layout, blooms)
+  forecast.paint_birds(edit page, layout, blooms, day, @hour)
   sidebar.paint_seeds(edit page, blooms, rounds.crosses(done), none)
 
   for index, bird in Bird.all {
@@ -118,13 +116,13 @@ pub fn Flying.draw(self, game: Game, edit page: Sheet) {
 
   // This comes last, to cover the wings of a bird that's in the top hedge.
   page.write(0, 0, " ".repeat(sheet.columns))
-  page.heading("The birds are out", game.season)
+  page.heading("The birds are out", season)
   forecast.paint_hours(edit page, @hour)
   page.keys([("Enter", "skip to the seeds")])
 }
 
 // The tip of the bill is just short of the pose's point, and has the color of the pollen on it.
-fn Flying.paint_bird(self, edit page: Sheet, bird: Bird, pose: Pose, pollen: genes.Kind?) {
+fn Flying.paint_bird(self, edit page: Sheet, bird: Bird, pose: Pose, pollen: Kind?) {
   (column, row) = (pose.at.x / 2, pose.at.y / 4)
   back = if pose.faces_right { -1 } else { 1 }
   plumage = art.plumage(bird)

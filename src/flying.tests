@@ -1,3 +1,4 @@
+import ./game { Game }
 import ./garden { Cell, Thing }
 import ./player { Player }
 
@@ -34,7 +35,7 @@ test "in any garden, the birds are seen to make every stop" (moves: List<(Thing,
   day = game.day()
   loop {
     seen = flying.so_far(day)
-    if flying.advance(game) { break }
+    if flying.advance(day) { break }
   }
 
   expect seen == day

@@ -12,10 +12,16 @@ pub const left = 56
 const seeds_top = 10
 const seed_rows = 8
 
-pub fn paint_thing(edit page: Sheet, game: Game, layout: Garden, thing: Thing?, hour: Hour) {
+pub fn paint_thing(
+  edit page: Sheet,
+  layout: Garden,
+  blooms: [Kind; pot_count],
+  thing: Thing?,
+  hour: Hour,
+) {
   match thing {
-    some(:pot(pot)) => paint_pot(edit page, game, pot)
-    some(:perch(perch)) => paint_perch(edit page, layout, game.blooms(), perch, hour)
+    some(:pot(pot)) => paint_pot(edit page, pot, blooms[pot])
+    some(:perch(perch)) => paint_perch(edit page, layout, blooms, perch, hour)
     some(:feeder(_)) => {
       page.write(left, 1, "Feeder", gold)
       page.write(
@@ -41,8 +47,7 @@ pub fn paint_wish(edit page: Sheet) {
   art.paint_genes(edit page, left + 13, 5, genes.wish)
 }
 
-fn paint_pot(edit page: Sheet, game: Game, pot: Pot) {
-  kind = game.bloom(pot)
+fn paint_pot(edit page: Sheet, pot: Pot, kind: Kind) {
   page.write(left, 1, "Pot {pot_letter(pot)}  ", gold)
   page.add(kind.name(), art.petal(kind))
 
@@ -53,6 +58,10 @@ fn paint_pot(edit page: Sheet, game: Game, pot: Pot) {
 
   art.paint_portrait(edit page, left, 3, kind)
   art.paint_genes(edit page, left + 13, 4, kind)
+}
+
+// Adds where a plant at home came from.
+pub fn paint_origin(edit page: Sheet, game: Game, pot: Pot) {
   if game.records.origin_of(game.pots[pot]) is some(seed) {
     page.write(left + 13, 8, "by ", faint)
     page.add(seed.bird.title, art.plumage(seed.bird))
