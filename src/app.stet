@@ -2,9 +2,11 @@
 import extra/tui { Key }
 import ./arranging { Arranging }
 import ./blooming { Blooming }
+import ./commissions { Commission }
 import ./flying { Flying }
 import ./game { Game }
 import ./genes
+import ./next_door { NextDoor }
 import ./pages
 import ./records { PlantId }
 import ./sheet { Sheet }
@@ -12,8 +14,8 @@ import ./sowing { Sowing }
 import ./tree { Tree }
 import ./visit_log { VisitLog }
 
-// The parts of a season, in order.
-type Stage = arranging | flying(Flying) | sowing(Sowing) | blooming(Blooming)
+// The parts of a season, in order. A trip next door begins and ends while arranging.
+type Stage = arranging | next_door(NextDoor) | flying(Flying) | sowing(Sowing) | blooming(Blooming)
 
 // Something to read, which covers the stage until it's closed.
 type Overlay = tree(Tree) | visits(VisitLog) | album | wish_granted | welcome | help
@@ -82,7 +84,7 @@ fn App.pointed_plant(self) -> PlantId? {
   pot = match @stage {
     :arranging => try @arranging.pointed_pot(@game)
     :blooming(blooming) => blooming.selected
-    :flying(_) | :sowing(_) => return none
+    :next_door(_) | :flying(_) | :sowing(_) => return none
   }
 
   @game.pots[pot]
@@ -94,7 +96,10 @@ fn App.press_in_stage(edit self, key: Key) {
       @game.fly()
       @stage = :flying(Flying.new())
     }
+    :arranging if key is :char('n') and @arranging.carried is none => @go_next_door()
     :arranging => @arranging.press(edit @game, key)
+    :next_door(trip) if key is :escape and not trip.is_carrying() => @stage = :arranging
+    :next_door(trip) => trip.press(key)
     :flying(_) => if key is :enter | :char(' ') | :escape { @stage = :sowing(Sowing.new()) }
     :sowing(sowing) => if sowing.press(edit @game, key) {
       first_new = @game.records.plants.size
@@ -104,6 +109,12 @@ fn App.press_in_stage(edit self, key: Key) {
     }
     :blooming(_) if key is :enter | :escape => @stage = :arranging
     :blooming(blooming) => blooming.press(key)
+  }
+}
+
+fn App.go_next_door(edit self) {
+  if @game.next_commission is some(number) {
+    @stage = :next_door(NextDoor.new(Commission.new(number)))
   }
 }
 
@@ -134,6 +145,7 @@ pub fn App.draw(self) -> Sheet {
 fn App.draw_stage(self, edit page: Sheet) {
   match @stage {
     :arranging => @arranging.draw(@game, edit page)
+    :next_door(trip) => trip.draw(@game, edit page)
     :flying(flying) => flying.draw(@game.layout, @game.blooms(), @game.season, edit page)
     :sowing(sowing) => sowing.draw(@game, edit page)
     :blooming(blooming) => blooming.draw(@game, edit page)

@@ -89,7 +89,7 @@ pub fn Arranging.draw(self, game: Game, edit page: Sheet) {
   @paint_garden(edit page, layout, blooms, day)
   if pot is some(pointed) { sidebar.paint_origin(edit page, game, pointed) }
   page.write(1, 22, advice.for_garden(blooms, day, pot), sheet.gold)
-  @paint_keys(edit page, [("t", "tree")])
+  @paint_keys(edit page, [("t", "tree"), ("n", "neighbor")])
 }
 
 // Paints what's the same at home and next door: the lawn, the forecast and the sidebar.

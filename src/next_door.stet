@@ -1,0 +1,88 @@
+// The screen on which the gardener works at a neighbor's commission.
+import extra/tui { Key }
+import ./arranging { Arranging }
+import ./art
+import ./attempts { Attempt, Refusal }
+import ./commissions { Commission }
+import ./game { Game }
+import ./rounds
+import ./sheet { Sheet, faint, gold }
+import ./sidebar
+
+type Notice = cant_lift | cant_drop(Refusal)
+
+pub type NextDoor {
+  pub readonly attempt: Attempt,
+  // This has a cursor and an hour of its own, so that those at home stay as they were.
+  arranging: Arranging = Arranging.new(),
+  // This shows until the next key.
+  notice: Notice? = none,
+}
+
+pub fn NextDoor.new(take commission: Commission) -> NextDoor {
+  NextDoor { attempt: Attempt.new(commission) }
+}
+
+pub fn NextDoor.is_carrying(self) -> Bool { @arranging.carried is not none }
+
+pub fn NextDoor.press(edit self, key: Key) {
+  @notice = none
+  if @arranging.dropped_by(key) is some(thing) {
+    match @attempt.move(thing, @arranging.cursor) {
+      some(refusal) => @notice = :cant_drop(refusal)
+      none => @arranging.let_go()
+    }
+  } else if key is :char(' ') and @attempt.layout.thing_at(@arranging.cursor) is some(:pot(_)) {
+    @notice = :cant_lift
+  } else {
+    @arranging.point_or_lift(@attempt.layout, key)
+  }
+}
+
+// The attempt as it would be after a drop. One that would be refused leaves it as it is.
+fn NextDoor.preview(self) -> Attempt {
+  var attempt = copy @attempt
+  if @arranging.carried is some(thing) { _ = attempt.move(thing, @arranging.cursor) }
+  attempt
+}
+
+pub fn NextDoor.draw(self, game: Game, edit page: Sheet) {
+  attempt = @preview()
+  (layout, commission) = (attempt.layout, attempt.commission)
+
+  page.heading("Commission {commission.number}", game.season)
+  @arranging.paint_garden(
+    edit page,
+    layout,
+    commission.blooms,
+    rounds.plan_day(layout, commission.blooms),
+  )
+  paint_request(edit page, attempt)
+  if @notice is some(notice) { sidebar.paint_notice(edit page, notice.text(commission)) }
+  @arranging.paint_keys(edit page, [("Esc", "home")])
+}
+
+fn paint_request(edit page: Sheet, attempt: Attempt) {
+  missing = attempt.missing()
+  page.write(1, 22, "")
+  for pod in attempt.commission.request {
+    if missing.has(pod) { page.add("☐", faint) } else { page.add("✓", gold) }
+    page.add(" {pod.name()}  ", art.plumage(pod.bird))
+  }
+
+  allowed = commissions.size_of(attempt.commission.number)
+  page.write(62, 22, "{attempt.moves_used()} of {allowed} moves used", gold)
+}
+
+fn Notice.text(self, commission: Commission) -> Text {
+  match self {
+    :cant_lift => "Pots can't be lifted.\n\nMove the perches and\nfeeders instead."
+    :cant_drop(:pots_stay) => "Pots can't be displaced.\n\nIt's still lifted."
+    :cant_drop(:too_many_moves(moves)) => """
+      That would use {moves} moves,
+      and you may use {commissions.size_of(commission.number)}.
+
+      It's still lifted.
+      """
+  }
+}

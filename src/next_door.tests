@@ -1,0 +1,71 @@
+import ./player { Player, down, escape, left, line_with, right, up, words_of }
+
+fn request_on(screen: Str) -> Text { words_of(screen.lines()[22]) }
+fn is_lifted(screen: Str) -> Bool { screen.contains("↕") and screen.contains("Esc put back") }
+
+// From pot H in the starting garden, this moves perch 2 two cells left and two down.
+const first_answer: Text = "h\t\t {left}{left}{down}{down} "
+
+test "n opens commission 1, where a pot can't be lifted and one move ticks the pod" {
+  var player = Player.new()
+  expect player.press("").lines()[23].ends_with("t tree  n neighbor  ? help")
+  screen = player.press("n")
+  expect screen.starts_with(" Commission 1 ") and screen.contains("Today's seeds: 24")
+  expect request_on(screen) == "☐ H × K by Jade 0 of 1 moves used"
+  refused = player.press("h ")
+  expect refused.contains("Pots can't be lifted") and not is_lifted(refused)
+
+  expect request_on(player.press(first_answer)) == "✓ H × K by Jade 1 of 1 moves used"
+  expect line_with(player.press("1"), "Jade   ■")
+    == "Jade ■■○ defends H→K→J→╩ perch 2 pays: nectar 34 ≥ chasing 27"
+  expect line_with(player.press("2"), "Jade   ■")
+    == "Jade ■■○ defends H→K→J→╩ perch 2 pays: nectar 29 ≥ chasing 27"
+  expect line_with(player.press("3"), "Jade   ■")
+    == "Jade ■■○ circuit F→E→H perch 2 won't pay: nectar 21 < chasing 27"
+}
+
+test "a drop that's refused says why, and the thing stays lifted" {
+  var player = Player.new()
+  var screen = player.press("n{first_answer}\t\t\t {right}{each(" ", "\r")}")
+  expect screen.contains("That would use 2 moves") and is_lifted(screen)
+  screen = player.press(escape)
+  expect request_on(screen) == "✓ H × K by Jade 1 of 1 moves used" and not is_lifted(screen)
+
+  screen = player.press("\t\t {right}{right}{up}{up} ")
+  expect request_on(screen) == "☐ H × K by Jade 0 of 1 moves used"
+  screen = player.press(" h ")
+  expect screen.contains("Pots can't be displaced") and is_lifted(screen)
+  screen = player.press("\t\t\t ")
+  expect screen.contains("That would use 2 moves") and is_lifted(screen)
+}
+
+test "the ticks follow what's carried, but not to where it can't be dropped" {
+  var player = Player.new()
+  carried = player.press("nh\t\t {left}{left}{down}{down}")
+  expect request_on(carried) == "✓ H × K by Jade 1 of 1 moves used"
+  over_a_pot = player.press("k")
+  expect request_on(over_a_pot) == "☐ H × K by Jade 0 of 1 moves used"
+  expect over_a_pot.contains("Pot K") and over_a_pot.contains("Today's seeds: 24")
+}
+
+test "Esc goes home, where all is as it was, and the commission starts afresh" {
+  var player = Player.new()
+  fresh = player.press("n")
+  home = player.press("{escape}e b 3j")
+  expect player.press("n") == fresh
+  expect player.press("{first_answer}2{escape}") == home and player.press("n") == fresh
+}
+
+test "n does nothing while something is lifted, or once the birds have flown" {
+  var player = Player.new()
+  screen = player.press(each("a ", "\r", "\r\r", "\r\r\r\r", "?"))
+  expect player.press("n") == screen
+}
+
+test "a neighbor's pot isn't given the tree or the origin of the one at home" {
+  var player = Player.in_bloom()
+  expect player.press("\ra").contains("by Ember")
+  screen = player.press("na")
+  expect screen.contains("Pot A  short scarlet") and not screen.contains("by Ember")
+  expect player.press("t") == screen
+}
