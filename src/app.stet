@@ -2,9 +2,9 @@
 import extra/tui { Key }
 import ./arranging { Arranging }
 import ./blooming { Blooming }
-import ./commissions { Commission }
+import ./commissions { Commission, Number }
 import ./flying { Flying }
-import ./game { Game }
+import ./game { Earned, Game }
 import ./genes
 import ./next_door { NextDoor }
 import ./pages
@@ -15,10 +15,23 @@ import ./tree { Tree }
 import ./visit_log { VisitLog }
 
 // The parts of a season, in order. A trip next door begins and ends while arranging.
-type Stage = arranging | next_door(NextDoor) | flying(Flying) | sowing(Sowing) | blooming(Blooming)
+type Stage =
+  | arranging
+  | next_door(NextDoor)
+  | flying_next_door(NextDoor, Flying)
+  | flying(Flying)
+  | sowing(Sowing)
+  | blooming(Blooming)
 
 // Something to read, which covers the stage until it's closed.
-type Overlay = tree(Tree) | visits(VisitLog) | album | wish_granted | welcome | help
+type Overlay =
+  | tree(Tree)
+  | visits(VisitLog)
+  | album
+  | wish_granted
+  | commission_met(Number, List<Earned>)
+  | welcome
+  | help
 
 pub type App {
   pub readonly game: Game,
@@ -32,6 +45,12 @@ pub type App {
 }
   // The screen and the game agree on which part of the season it is.
   claim @game.has_flown == (@stage is :flying(_) | :sowing(_))
+  // They also agree on which commission is open.
+  claim match @stage {
+    :next_door(trip) | :flying_next_door(trip, _) =>
+      @game.next_commission == trip.attempt.commission.number
+    else => true
+  }
 
 pub fn App.new(seed: Int) -> App {
   claim identical(result.game, Game.new(seed))
@@ -56,7 +75,7 @@ pub fn App.press(edit self, key: Key) {
     else => match edit @overlays[@overlays.size - 1] {
       :tree(tree) => tree.press(@game.records, key)
       :visits(log) => log.press(@game.records, key)
-      :album | :wish_granted | :welcome | :help => {}
+      :album | :wish_granted | :commission_met(_, _) | :welcome | :help => {}
     }
   }
 }
@@ -84,7 +103,7 @@ fn App.pointed_plant(self) -> PlantId? {
   pot = match @stage {
     :arranging => try @arranging.pointed_pot(@game)
     :blooming(blooming) => blooming.selected
-    :next_door(_) | :flying(_) | :sowing(_) => return none
+    :next_door(_) | :flying_next_door(_, _) | :flying(_) | :sowing(_) => return none
   }
 
   @game.pots[pot]
@@ -99,8 +118,10 @@ fn App.press_in_stage(edit self, key: Key) {
     :arranging if key is :char('n') and @arranging.carried is none => @go_next_door()
     :arranging => @arranging.press(edit @game, key)
     :next_door(trip) if key is :escape and not trip.is_carrying() => @stage = :arranging
+    :next_door(trip) if key is :enter and not trip.is_carrying() =>
+      @stage = :flying_next_door(trip, Flying.new())
     :next_door(trip) => trip.press(key)
-    :flying(_) => if key is :enter | :char(' ') | :escape { @stage = :sowing(Sowing.new()) }
+    :flying(_) | :flying_next_door(_, _) => if key is :enter | :char(' ') | :escape { @land() }
     :sowing(sowing) => if sowing.press(edit @game, key) {
       first_new = @game.records.plants.size
       @game.next_season()
@@ -118,12 +139,36 @@ fn App.go_next_door(edit self) {
   }
 }
 
-pub fn App.is_animating(self) -> Bool { @stage is :flying(_) and @overlays.is_empty() }
+// Goes on from a flight that has ended or been skipped.
+fn App.land(edit self) {
+  if @stage is :flying(_) { @stage = :sowing(Sowing.new()) }
+  :flying_next_door(trip, _) = @stage else return
+  number = trip.attempt.commission.number
+  earned: List<Earned> = match @game.fly_next_door(trip.attempt) {
+    :missing(pods) => {
+      @stage = :next_door(trip.after_missing(pods))
+      return
+    }
+    :earned(pods) => pods
+    :met_with_answer => []
+  }
+
+  @stage = :arranging
+  @open(:commission_met(number, earned))
+}
+
+pub fn App.is_animating(self) -> Bool {
+  (@stage is :flying(_) | :flying_next_door(_, _)) and @overlays.is_empty()
+}
 
 pub fn App.tick(edit self) {
-  if edit @stage is :flying(flying) and flying.advance(@game.day()) {
-    @stage = :sowing(Sowing.new())
+  has_ended = match edit @stage {
+    :flying(flying) => flying.advance(@game.day())
+    :flying_next_door(trip, flying) => flying.advance(trip.attempt.day())
+    :arranging | :next_door(_) | :sowing(_) | :blooming(_) => false
   }
+
+  if has_ended { @land() }
 }
 
 pub fn App.draw(self) -> Sheet {
@@ -133,6 +178,7 @@ pub fn App.draw(self) -> Sheet {
     some(:visits(log)) => log.draw(@game, edit page)
     some(:album) => pages.album(@game, edit page)
     some(:wish_granted) => pages.wish_granted(@game, edit page)
+    some(:commission_met(number, earned)) => pages.commission_met(@game, number, earned, edit page)
     some(:welcome) => pages.welcome(@game, edit page)
     some(:help) => pages.help(@game, edit page)
     none => @draw_stage(edit page)
@@ -146,6 +192,7 @@ fn App.draw_stage(self, edit page: Sheet) {
   match @stage {
     :arranging => @arranging.draw(@game, edit page)
     :next_door(trip) => trip.draw(@game, edit page)
+    :flying_next_door(trip, flying) => trip.draw_flight(flying, @game, edit page)
     :flying(flying) => flying.draw(@game.layout, @game.blooms(), @game.season, edit page)
     :sowing(sowing) => sowing.draw(@game, edit page)
     :blooming(blooming) => blooming.draw(@game, edit page)

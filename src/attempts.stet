@@ -1,6 +1,7 @@
 // The gardener's arrangement of a neighbor's garden, where only a few perches and feeders may move.
 import ./commissions { Commission, Pod }
 import ./garden { Cell, Garden, Thing }
+import ./rounds { Round }
 
 // `too_many_moves` has the number that would be used.
 pub type Refusal = pots_stay | too_many_moves(Int)
@@ -12,6 +13,8 @@ pub fn Attempt.new(take commission: Commission) -> Attempt {
 }
 
 pub fn Attempt.moves_used(self) -> Int { @layout.moves_from(@commission.start) }
+
+pub fn Attempt.day(self) -> List<Round> { rounds.plan_day(@layout, @commission.blooms) }
 
 pub fn Attempt.missing(self) -> List<Pod> { @commission.missing(@layout) }
 

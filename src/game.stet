@@ -306,9 +306,8 @@ pub fn Game.fly_next_door(edit self, attempt: Attempt) -> Outcome {
   for pot, kind in commission.blooms { pots[pot] = @records.add_next_door(commission.number, kind) }
 
   first_seed = @records.seeds.size
-  day = rounds.plan_day(attempt.layout, commission.blooms)
   var rng = random.stream(@seed, commission.number), harvest: Tin = Map()
-  record_day(edit @records, day, @season, pots, edit rng)
+  record_day(edit @records, attempt.day(), @season, pots, edit rng)
   gather(edit harvest, @records.seeds, first_seed, pots)
   :earned(bring_home(edit @tin, harvest, commission, pots))
 }

@@ -3,13 +3,13 @@ import extra/tui { Key }
 import ./arranging { Arranging }
 import ./art
 import ./attempts { Attempt, Refusal }
-import ./commissions { Commission }
+import ./commissions { Commission, Pod }
+import ./flying { Flying }
 import ./game { Game }
-import ./rounds
 import ./sheet { Sheet, faint, gold }
 import ./sidebar
 
-type Notice = cant_lift | cant_drop(Refusal)
+type Notice = cant_lift | cant_drop(Refusal) | missing(List<Pod>)
 
 pub type NextDoor {
   pub readonly attempt: Attempt,
@@ -39,6 +39,11 @@ pub fn NextDoor.press(edit self, key: Key) {
   }
 }
 
+// Returns the screen that follows a flight which set no seed in these pods.
+pub fn NextDoor.after_missing(self, take pods: List<Pod>) -> NextDoor {
+  NextDoor { ..self, notice: :missing(pods) }
+}
+
 // The attempt as it would be after a drop. One that would be refused leaves it as it is.
 fn NextDoor.preview(self) -> Attempt {
   var attempt = copy @attempt
@@ -48,18 +53,18 @@ fn NextDoor.preview(self) -> Attempt {
 
 pub fn NextDoor.draw(self, game: Game, edit page: Sheet) {
   attempt = @preview()
-  (layout, commission) = (attempt.layout, attempt.commission)
+  commission = attempt.commission
 
   page.heading("Commission {commission.number}", game.season)
-  @arranging.paint_garden(
-    edit page,
-    layout,
-    commission.blooms,
-    rounds.plan_day(layout, commission.blooms),
-  )
+  @arranging.paint_garden(edit page, attempt.layout, commission.blooms, attempt.day())
   paint_request(edit page, attempt)
   if @notice is some(notice) { sidebar.paint_notice(edit page, notice.text(commission)) }
   @arranging.paint_keys(edit page, [("Esc", "home")])
+}
+
+pub fn NextDoor.draw_flight(self, flying: Flying, game: Game, edit page: Sheet) {
+  flying.draw(@attempt.layout, @attempt.commission.blooms, game.season, edit page)
+  paint_request(edit page, @attempt)
 }
 
 fn paint_request(edit page: Sheet, attempt: Attempt) {
@@ -84,5 +89,6 @@ fn Notice.text(self, commission: Commission) -> Text {
 
       It's still lifted.
       """
+    :missing(pods) => "Not met. Missing:\n\n{pods.map(pod => pod.name()).join("\n")}"
   }
 }

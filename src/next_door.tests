@@ -1,10 +1,8 @@
-import ./player { Player, down, escape, left, line_with, right, up, words_of }
+import random
+import ./player { Player, down, escape, first_answer, left, line_with, right, up, words_of }
 
 fn request_on(screen: Str) -> Text { words_of(screen.lines()[22]) }
 fn is_lifted(screen: Str) -> Bool { screen.contains("↕") and screen.contains("Esc put back") }
-
-// From pot H in the starting garden, this moves perch 2 two cells left and two down.
-const first_answer: Text = "h\t\t {left}{left}{down}{down} "
 
 test "n opens commission 1, where a pot can't be lifted and one move ticks the pod" {
   var player = Player.new()
@@ -68,4 +66,48 @@ test "a neighbor's pot isn't given the tree or the origin of the one at home" {
   screen = player.press("na")
   expect screen.contains("Pot A  short scarlet") and not screen.contains("by Ember")
   expect player.press("t") == screen
+}
+
+test "a flight that misses a pod says so and records nothing, and the next try can meet it" {
+  var player = Player.new()
+  arranged = player.press("n\t\t {left} ")
+  expect line_with(arranged, "Jade   ■").ends_with("perch 2 pays: nectar 18 ≥ chasing 18")
+  expect player.press("\r").contains("The birds are out")
+  lines = player.press("\r").lines()
+  expect lines[2].ends_with("Not met. Missing:") and lines[4].ends_with("H × K by Jade")
+  expect player.press("v").contains("The birds haven't flown yet.")
+  expect player.press("{escape}1") == arranged
+
+  expect request_on(player.press(" {left}{down}{down} ")) == "✓ H × K by Jade 1 of 1 moves used"
+  met = player.press("\r\r")
+  expect met.contains("Commission 1 is met") and met.contains("You earned 2 seeds.")
+  expect line_with(met, "×") == "2 seeds H ✿ short blue × K ══✿ long white by Jade"
+}
+
+test "after a commission is met, home is as it was, and n opens the next" {
+  var player = Player.new()
+  home = player.press("")
+  expect player.press("n{first_answer}\r\r\r") == home and home.contains("Today's seeds: 24")
+  expect player.press("n").starts_with(" Commission 2 ")
+}
+
+test "watching the flight next door ends as skipping it does" {
+  var watcher = Player.new(), skipper = Player.new()
+  keys = "n{each("", first_answer)}\r"
+  expect watcher.press(keys).contains("H × K by Jade")
+  while watcher.app.is_animating() { watcher.app.tick() }
+  expect watcher.press("") == skipper.press("{keys}\r")
+  expect watcher.app.game.records == skipper.app.game.records
+}
+
+test "a trip that earns nothing leaves the same flowers to bloom" (seed: Int) {
+  var players = [Player.new(seed), Player.new(seed)]
+  _ = players[1].press("n\r\r{escape}")
+  for edit player in players {
+    var rng = random.new(seed)
+    for _ in 0..3 { player.play_season(edit rng) }
+  }
+
+  expect players[0].app.game.records == players[1].app.game.records
+  expect players[0].app.game.pots == players[1].app.game.pots
 }

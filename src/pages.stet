@@ -1,6 +1,8 @@
 // Screens that are only for reading.
 import ./art
-import ./game { Game }
+import ./commissions { Number }
+import ./game { Earned, Game }
+import ./garden { pot_letter }
 import ./genes
 import ./patches
 import ./rounds
@@ -149,6 +151,36 @@ table verdict(season: Int) -> Str {
   0..=5 => "Hardly anyone does it so soon. You think like a hummingbird."
   6..=7 => "That was well arranged. With luck, it can be done by season 5."
   else  => "Your patience paid. With richer patches, it can be done by season 6."
+}
+
+// `earned` is empty if the commission's answer was shown.
+pub fn commission_met(game: Game, number: Number, earned: [Earned], edit page: Sheet) {
+  page.heading("Commission {number} is met", game.season)
+  page.keys([("Enter", "go home")])
+  if earned.is_empty() {
+    page.write(text_left, 3, "You were shown its answer, so it earns nothing.")
+    return
+  }
+
+  var total = 0
+  for index, one in earned {
+    seeds = game.seeds_left(:earned(one)) else panic("an earned pod is in the tin")
+    total += seeds
+    page.write(text_left, 5 + index, seeds.with_noun("seed", "seeds").pad_end(9))
+    page.add("{pot_letter(one.pod.first)} ")
+    art.add_flower(edit page, game.records.kind_of(one.parents.0))
+    page.add(" × {pot_letter(one.pod.second)} ")
+    art.add_flower(edit page, game.records.kind_of(one.parents.1))
+    page.add(" by {one.pod.bird.title}", art.plumage(one.pod.bird))
+  }
+
+  page.write(text_left, 3, "You earned {total.with_noun("seed", "seeds")}.", gold)
+  page.write(
+    text_left,
+    6 + earned.size,
+    "Sow once the birds have flown at home. Seeds don't keep until next season.",
+    faint,
+  )
 }
 
 pub fn confirm_quit(edit page: Sheet) {

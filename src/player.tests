@@ -13,6 +13,9 @@ pub const right = "\x1b[C"
 pub const left = "\x1b[D"
 pub const escape = "\x1b"
 
+// In the starting garden, this moves perch 2 two cells left and two down.
+pub const first_answer: Text = "h\t\t {left}{left}{down}{down} "
+
 pub data Player { app: App, session: ui.Session }
 
 // Starts in the garden, just past the welcome.
@@ -32,6 +35,13 @@ pub fn Player.press(edit self, keys: Str) -> Text {
 pub fn Player.in_bloom() -> Player {
   var player = Player.new()
   _ = player.press("e b \r\rab{down.repeat(20)}l\r")
+  player
+}
+
+// Meets commission 1, and comes home.
+pub fn Player.with_first_earnings(seed: Int = 1) -> Player {
+  var player = Player.new(seed)
+  _ = player.press("n{first_answer}\r\r\r")
   player
 }
 

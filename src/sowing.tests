@@ -1,5 +1,5 @@
 import random
-import ./player { Player, columns_of, down, flower, line_with, up, words_of }
+import ./player { Player, columns_of, down, first_answer, flower, line_with, up, words_of }
 import ./records { PlantId, Records }
 
 // Blue E stands in for B in Ember's patch, so the first pod is three seeds of C × E.
@@ -46,6 +46,34 @@ test "the cuttings are at the end of the list, and the selection stops at both e
   var player = at_sowing()
   expect player.press("{down.repeat(40)}a").contains("A ↳  wild long white")
   expect player.press("{up.repeat(40)}a").contains("A ↳  seed of C × E")
+}
+
+test "an earned pod is listed first, with its commission and its odds, and is sown like another" {
+  var player = Player.with_first_earnings()
+  var screen = player.press("\r\r")
+  expect line_with(screen, "▸").starts_with("▸ 2 №1 H short blue × K long white Jade")
+  expect screen.lines()[list_top].starts_with("▸")
+    and screen.contains("This pod is commission 1's.")
+  expect line_with(screen, "100%") == "medium · · · 100% · · · · ·"
+
+  screen = player.press("abc")
+  expect screen.contains("That pod is empty") and screen.contains("B ↳  seed of №1 H × K")
+  expect line_with(player.press("b"), "▸").starts_with("▸ 1 №1")
+  _ = player.press("b\r")
+  expect player.app.game.blooms()[..3].map(kind => kind.name())
+    == ["medium sky", "medium sky", "short scarlet"]
+}
+
+test "an earned pod stays apart from the same cross at home, and is gone next season" {
+  var player = Player.with_first_earnings()
+  rows = player.press("{first_answer}\r\r").lines().map(line => words_of(columns_of(line, 1, 53)))
+  expect rows.filter(row => row.contains("H ") and row.contains("× K") and row.ends_with("Jade"))
+    == ["2 №1 H short blue × K long white Jade", "2 H ✿ short blue × K══✿ long white Jade"]
+
+  next = player.press("\r\r\r\r\r")
+  expect next.contains("Choose which seeds")
+    and next.contains("Season 2")
+    and not next.contains("№")
 }
 
 // The words that the list should have had for what a plant grew from, going by the records.
