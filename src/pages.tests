@@ -88,3 +88,11 @@ test "the album names each row above its flowers, however full it is" {
   // The wish is in the last column of the long row.
   expect lines[17].ends_with("☆") == (player.app.game.wish_season is none)
 }
+
+test "the album counts a neighbor's kind only once it has bloomed at home" {
+  var player = Player.new()
+  for _ in 0..5 { player.meet_next() }
+  expect player.app.game.next_commission == 6 and player.press("w").contains("Album: 3 of 27 kinds")
+  expect player.press("{escape}\r\ra\r").contains("▝A▘ new!")
+  expect player.press("w").contains("Album: 4 of 27 kinds")
+}

@@ -3,6 +3,7 @@ import random { Rng }
 import extra/term_ui as ui
 import extra/tui { Key }
 import ./app { App }
+import ./commissions { Commission }
 import ./garden { pot_count, pot_letter }
 import ./records { PlantId, Records }
 import ./view
@@ -63,6 +64,27 @@ pub fn Player.rearrange(edit self, edit rng: Rng) {
     @press_unseen(nudge, rng.below(2))
     @press_unseen(:char(' '))
   }
+}
+
+// Goes next door, and makes the moves of the commission's answer by hand.
+pub fn Player.solve_next(edit self) {
+  commission = Commission.new(@app.game.next_commission else panic("none are left"))
+  @press_unseen(:char('n'))
+  for thing in garden.fixtures() {
+    for cell in [commission.start.cell_of(thing), commission.answer.cell_of(thing)] {
+      @press_unseen(:left, garden.width)
+      @press_unseen(:up, garden.height)
+      @press_unseen(:right, cell.column)
+      @press_unseen(:down, cell.row)
+      @press_unseen(:char(' '))
+    }
+  }
+}
+
+// Meets the next commission, and comes home.
+pub fn Player.meet_next(edit self) {
+  @solve_next()
+  @press_unseen(:enter, 3)
 }
 
 // Plays a season at random, from the garden and back to it.

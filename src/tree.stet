@@ -91,6 +91,8 @@ pub fn Tree.draw(self, game: Game, edit page: Sheet) {
     if records.origin_of(twig.plant) is some(seed) {
       page.write(48, row, "bred by ", faint)
       page.add(seed.bird.title, art.plumage(seed.bird))
+    } else if records.plants[twig.plant].commission is some(number) {
+      page.write(48, row, "commission {number}'s", gold)
     } else {
       page.write(48, row, "wild", faint)
     }
@@ -112,6 +114,11 @@ pub fn Tree.draw(self, game: Game, edit page: Sheet) {
 }
 
 fn paint_story(edit page: Sheet, records: Records, plant: PlantId) {
+  if records.plants[plant].commission is some(number) {
+    page.write(1, 19, "Plant #{plant + 1} grows next door, in the garden of commission {number}.")
+    return
+  }
+
   seed = records.origin_of(plant) else {
     page.write(1, 19, "Plant #{plant + 1} came from the wild, so no bird had a part in it.")
     return

@@ -24,6 +24,22 @@ test "a tree opens from the garden too, but only on a pot" {
   expect not player.press("{escape}\tt").contains("Family tree")
 }
 
+test "the tree of a seed from next door has its bird, its visits and the commission's parents" {
+  var player = Player.with_first_earnings()
+  expect player.press("\r\rab\r").contains("In bloom")
+  for (pot, hour, pickup) in [("a", "noon", 14), ("b", "morning", 5)] {
+    screen = player.press("{pot}t")
+    expect line_with(screen, "▸").contains("medium sky") and screen.contains("bred by Jade")
+    expect line_with(screen, "mother").starts_with("├─ mother ══✿ long white #23 commission 1's")
+    expect line_with(screen, "father").starts_with("└─ father ✿ short blue #20 commission 1's")
+    expect line_with(screen, "took") == "Visit {pickup}, {hour}: took pollen from #20 ✿ short blue"
+    expect line_with(screen, "it to")
+      == "Visit {pickup + 1}, {hour}: brought it to #23 ══✿ long white"
+    expect player.press(down).contains("#23 grows next door, in the garden of commission 1.")
+    _ = player.press(escape)
+  }
+}
+
 // Each plant after the first two is the child of the two before it.
 fn dynasty(size: Int) -> Records {
   var records = Records.new()
@@ -77,6 +93,7 @@ fn expect_line(line: Str, records: Records, relative: Relative) {
   origin = match records.plants[relative.plant].seed {
     some(id) if relative.depth == 3 => "bred by {records.seeds[id].bird.title} →"
     some(id) => "bred by {records.seeds[id].bird.title}"
+    none if records.plants[relative.plant].commission is some(number) => "commission {number}'s"
     none => "wild"
   }
 
@@ -86,6 +103,10 @@ fn expect_line(line: Str, records: Records, relative: Relative) {
 }
 
 fn story_of(records: Records, plant: PlantId) -> List<Text> {
+  if records.plants[plant].commission is some(number) {
+    return ["Plant #{plant + 1} grows next door, in the garden of commission {number}.", "", ""]
+  }
+
   id = records.plants[plant].seed
     else return ["Plant #{plant + 1} came from the wild, so no bird had a part in it.", "", ""]
 
@@ -160,6 +181,17 @@ fn climb_tree(edit player: Player, pot: garden.Pot, edit rng: Rng) -> List<Text>
 test "in any game, a tree's parents, birds, seasons and visits are the records'" (seed: Int) {
   var player = Player.new(seed), rng = random.new(seed)
   for _ in 0..6 { player.play_season(edit rng) }
+  pot = rng.below(garden.pot_count)
+  _ = climb_tree(edit player, pot, edit rng)
+}
+
+test "in any game with commissions, the trees are the records' too" (seed: Int) {
+  var player = Player.new(seed), rng = random.new(seed)
+  for _ in 0..4 {
+    for _ in 0..rng.below(4) { player.meet_next() }
+    player.play_season(edit rng)
+  }
+
   pot = rng.below(garden.pot_count)
   _ = climb_tree(edit player, pot, edit rng)
 }

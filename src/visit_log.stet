@@ -49,9 +49,20 @@ pub fn VisitLog.draw(self, game: Game, edit page: Sheet) {
     page.write(23, row, visit.bird.title, art.plumage(visit.bird))
     page.write(30, row, "#{visit.plant + 1}".pad_end(5))
     art.add_flower(edit page, records.kind_of(visit.plant))
+    commission = records.plants[visit.plant].commission
     if records.seeds.last_where(seed => seed.delivery == id) is some(seed) {
       page.write(55, row, "#{seed.father + 1}")
-      page.add(", from visit {seed.pickup + 1}", faint)
+
+      // The shorter words leave room for a commission's number.
+      page.add(
+        ", {if commission is none { "from visit" } else { "visit" }} {seed.pickup + 1}",
+        faint,
+      )
+    }
+
+    if commission is some(number) {
+      page.write(70, 1, "Commission", gold)
+      page.write(76, row, "№{number}".pad_start(4), gold)
     }
   }
 
