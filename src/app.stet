@@ -10,6 +10,7 @@ import ./next_door { NextDoor }
 import ./pages
 import ./records { PlantId }
 import ./sheet { Sheet }
+import ./sidebar
 import ./sowing { Sowing }
 import ./tree { Tree }
 import ./visit_log { VisitLog }
@@ -33,13 +34,16 @@ type Overlay =
   | welcome
   | help
 
+// A line that shows until the next key. A question takes that key as its answer.
+type Prompt = confirm_quit | no_commissions_left
+
 pub type App {
   pub readonly game: Game,
   pub readonly has_quit: Bool = false,
   stage: Stage = :arranging,
   // The last is on top.
   overlays: List<Overlay> = [:welcome],
-  is_confirming_quit: Bool = false,
+  prompt: Prompt? = none,
   // This outlives its stage, so that the cursor stays where it was from season to season.
   arranging: Arranging = Arranging.new(),
 }
@@ -52,20 +56,23 @@ pub type App {
     else => true
   }
 
-pub fn App.new(seed: Int) -> App {
-  claim identical(result.game, Game.new(seed))
+pub fn App.new(seed: Int, first_commission: Number = 1) -> App {
+  claim identical(result.game, Game.new(seed, first_commission))
 
-  App { game: Game.new(seed) }
+  App { game: Game.new(seed, first_commission) }
 }
 
 pub fn App.press(edit self, key: Key) {
-  if replace(edit @is_confirming_quit, false) {
-    @has_quit = key is :char('y' | 'Y')
-    return
+  is_yes = key is :char('y' | 'Y')
+  match @prompt.take() {
+    some(:confirm_quit) => @has_quit = is_yes
+    some(:no_commissions_left) | none => @press_command(key)
   }
+}
 
+fn App.press_command(edit self, key: Key) {
   match key {
-    :char('q') => @is_confirming_quit = true
+    :char('q') => @prompt = :confirm_quit
     :char('?') => @open(:help)
     :char('t') => if @pointed_plant() is some(plant) { @open(:tree(Tree.new(plant))) }
     :char('v') => @open(:visits(@visit_log()))
@@ -134,8 +141,9 @@ fn App.press_in_stage(edit self, key: Key) {
 }
 
 fn App.go_next_door(edit self) {
-  if @game.next_commission is some(number) {
-    @stage = :next_door(NextDoor.new(Commission.new(number)))
+  match @game.next_commission {
+    some(number) => @stage = :next_door(NextDoor.new(Commission.new(number)))
+    none => @prompt = :no_commissions_left
   }
 }
 
@@ -184,7 +192,12 @@ pub fn App.draw(self) -> Sheet {
     none => @draw_stage(edit page)
   }
 
-  if @is_confirming_quit { pages.confirm_quit(edit page) }
+  match @prompt {
+    some(:confirm_quit) => pages.confirm_quit(edit page)
+    some(:no_commissions_left) => sidebar.paint_notice(edit page, "No commissions are left.")
+    none => {}
+  }
+
   page
 }
 

@@ -1,4 +1,4 @@
-// hummingbirds [--seed N]
+// hummingbirds [--seed N] [--commission N]
 //
 // Runs the game on the terminal until the gardener quits.
 import cli
@@ -7,14 +7,16 @@ import screen_io { ScreenIo }
 import terminal
 import extra/term_ui as ui
 import ./app { App }
+import ./commissions
 import ./view
 
 // Breed a long violet flower, with hummingbirds to carry the pollen.
 data Options {
-  seed: Int?,  // the same number and the same keys grow the same flowers
+  seed: Int?,                          // the same number and the same keys grow the same flowers
+  commission: commissions.Number = 1,  // the first commission next door
 }
 
-Options is cli.Cli { seed as "--seed N" }
+Options is cli.Cli { seed as "--seed N", commission as "--commission N" }
 
 // How long the program has to finish after a signal such as SIGTERM.
 const time_to_stop = 5s
@@ -35,7 +37,7 @@ fn run_on_screen(edit app: App) -> ui.Ending {
 
 fn main() -> u8 {
   options = cli.read<Options>("hummingbirds") catch e { return cli.report(e) }
-  var app = App.new(options.seed else Random.below(Int.max_value()))
+  var app = App.new(options.seed else Random.below(Int.max_value()), options.commission)
   ending = run_on_screen(edit app) catch e {
     return io.report(1, "hummingbirds: can't use the terminal: {e}")
   }

@@ -41,11 +41,13 @@ test "it says so if there's no terminal" {
 // These keys breed three lilacs, and end with their children in bloom in most of the pots.
 const two_seasons: Text = "e b \r\racd\r\r\r\rabc{down}def{down}ghi{down}jkl\r"
 
+fn flowers_grown(arguments: List<Text>) -> Text { screen_after(two_seasons, arguments) }
+
 // Runs the program, and returns the words on its last screen.
-fn flowers_grown(arguments: List<Text>) -> Text {
+fn screen_after(keys: Str, arguments: List<Text>) -> Text {
   Env.arguments = arguments
   start = Stdout.out.size
-  Stdin.after(1s, "\r{two_seasons}")
+  Stdin.after(1s, "\r{keys}")
   Stdin.after(2s, "\x03")
   expect main() == 130
 
@@ -66,4 +68,17 @@ test "--seed plays the game that has that number" {
 test "without --seed, each run grows other flowers" {
   run_as_written()
   expect Set.of(List.filled_by(6, _ => flowers_grown([]))).size == 6
+}
+
+test "--commission makes that one the first, and it's the same in every game" {
+  run_as_written()
+  number = each(1, 10, 999)
+  screen = screen_after("n", ["--commission", "{number}", "--seed", "1"])
+  expect screen.starts_with("Commission {number} ")
+  expect screen == screen_after("n", ["--commission", "{number}", "--seed", "2"])
+}
+
+test "--commission refuses any value but 1 to 999" {
+  Env.arguments = ["--commission", each("0", "1000", "x", "-1", "", "1.5")]
+  expect main() == 2 and Log.lines.any(line => line.contains("--commission"))
 }

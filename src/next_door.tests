@@ -111,3 +111,14 @@ test "a trip that earns nothing leaves the same flowers to bloom" (seed: Int) {
   expect players[0].app.game.records == players[1].app.game.records
   expect players[0].app.game.pots == players[1].app.game.pots
 }
+
+test "after the last commission, n says that none are left" {
+  var player = Player.new(1, 999)
+  player.solve_next()
+  expect player.press("\r\r").contains("Commission 999 is met")
+  home = player.press("\r")
+  screen = player.press("n")
+  expect screen.contains("No commissions are left.") and screen.starts_with(" Bred by Hummingbirds")
+  expect player.press("1") == home
+  expect player.press("n\r\r").contains("This pod is commission 999's.")
+}

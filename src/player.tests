@@ -3,7 +3,7 @@ import random { Rng }
 import extra/term_ui as ui
 import extra/tui { Key }
 import ./app { App }
-import ./commissions { Commission }
+import ./commissions { Commission, Number }
 import ./garden { pot_count, pot_letter }
 import ./records { PlantId, Records }
 import ./view
@@ -20,8 +20,8 @@ pub const first_answer: Text = "h\t\t {left}{left}{down}{down} "
 pub data Player { app: App, session: ui.Session }
 
 // Starts in the garden, just past the welcome.
-pub fn Player.new(seed: Int = 1) -> Player {
-  var player = Player { app: App.new(seed), session: ui.Session.new((80, 24)) }
+pub fn Player.new(seed: Int = 1, first_commission: Number = 1) -> Player {
+  var player = Player { app: App.new(seed, first_commission), session: ui.Session.new((80, 24)) }
   _ = player.press("\r")
   player
 }
