@@ -35,7 +35,7 @@ type Overlay =
   | help
 
 // A line that shows until the next key. A question takes that key as its answer.
-type Prompt = confirm_quit | no_commissions_left
+type Prompt = confirm_quit | confirm_answer | no_commissions_left
 
 pub type App {
   pub readonly game: Game,
@@ -66,6 +66,9 @@ pub fn App.press(edit self, key: Key) {
   is_yes = key is :char('y' | 'Y')
   match @prompt.take() {
     some(:confirm_quit) => @has_quit = is_yes
+    some(:confirm_answer) => if is_yes and edit @stage is :next_door(trip) {
+      trip.show_answer(edit @game)
+    }
     some(:no_commissions_left) | none => @press_command(key)
   }
 }
@@ -127,6 +130,7 @@ fn App.press_in_stage(edit self, key: Key) {
     :next_door(trip) if key is :escape and not trip.is_carrying() => @stage = :arranging
     :next_door(trip) if key is :enter and not trip.is_carrying() =>
       @stage = :flying_next_door(trip, Flying.new())
+    :next_door(_) if key is :char('s') => @prompt = :confirm_answer
     :next_door(trip) => trip.press(key)
     :flying(_) | :flying_next_door(_, _) => if key is :enter | :char(' ') | :escape { @land() }
     :sowing(sowing) => if sowing.press(edit @game, key) {
@@ -194,6 +198,7 @@ pub fn App.draw(self) -> Sheet {
 
   match @prompt {
     some(:confirm_quit) => pages.confirm_quit(edit page)
+    some(:confirm_answer) => pages.confirm_answer(edit page)
     some(:no_commissions_left) => sidebar.paint_notice(edit page, "No commissions are left.")
     none => {}
   }

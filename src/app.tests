@@ -33,7 +33,7 @@ const keys: List<Key> = [
   :page_down,
 ]
 
-const letters = "abcdefghijkl   123tvw?qné"
+const letters = "abcdefghijkl   123tvw?qnsyé"
 
 test "no keys can break a screen" (seed: Int) {
   var app = App.new(seed), rng = random.new(seed)

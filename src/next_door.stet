@@ -39,6 +39,14 @@ pub fn NextDoor.press(edit self, key: Key) {
   }
 }
 
+// Arranges an answer, in return for what the commission would have earned.
+pub fn NextDoor.show_answer(edit self, edit game: Game) {
+  game.see_answer()
+  @attempt.arrange_answer()
+  @arranging.let_go()
+  @notice = none
+}
+
 // Returns the screen that follows a flight which set no seed in these pods.
 pub fn NextDoor.after_missing(self, take pods: List<Pod>) -> NextDoor {
   NextDoor { ..self, notice: :missing(pods) }
@@ -56,10 +64,11 @@ pub fn NextDoor.draw(self, game: Game, edit page: Sheet) {
   commission = attempt.commission
 
   page.heading("Commission {commission.number}", game.season)
+  if game.has_seen_answer { page.write(54, 0, "Earns nothing", faint) }
   @arranging.paint_garden(edit page, attempt.layout, commission.blooms, attempt.day())
   paint_request(edit page, attempt)
   if @notice is some(notice) { sidebar.paint_notice(edit page, notice.text(commission)) }
-  @arranging.paint_keys(edit page, [("Esc", "home")])
+  @arranging.paint_keys(edit page, [("s", "answer"), ("Esc", "home")])
 }
 
 pub fn NextDoor.draw_flight(self, flying: Flying, game: Game, edit page: Sheet) {

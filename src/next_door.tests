@@ -122,3 +122,36 @@ test "after the last commission, n says that none are left" {
   expect player.press("1") == home
   expect player.press("n\r\r").contains("This pod is commission 999's.")
 }
+
+test "s asks first, and any key but y leaves the commission as it was" {
+  var player = Player.new()
+  home = player.press("")
+  expect player.press("s") == home
+  before = player.press("n")
+  expect before.lines()[23].ends_with("s answer  Esc home  ? help")
+  question = player.press("s")
+  expect question.contains("Show an answer?") and request_on(question) == request_on(before)
+  expect player.press(each("n", "s", "\r", escape)) == before
+  expect player.press("{first_answer}\r\r").contains("You earned 2 seeds.")
+}
+
+test "a commission whose answer was shown earns and records nothing, even on a later trip" {
+  var player = Player.new(1, 10)
+  fresh = request_on(player.press("n"))
+  expect fresh.count("☐") == 3 and fresh.ends_with(" 0 of 3 moves used")
+  shown = player.press("{each("", "\t {down}")}sy")
+  expect request_on(shown).count("✓") == 3 and shown.contains("3 of 3 moves used")
+  expect shown.contains("Earns nothing") and not is_lifted(shown)
+
+  expect request_on(player.press("{escape}n")) == fresh
+  _ = player.press("{escape}{each("", "\r\r\r\r\r")}")
+  records = copy player.app.game.records
+  player.solve_next()
+  expect player.press("").lines()[19..23] == shown.lines()[19..23]
+  met = player.press("\r\r")
+  expect met.contains("Commission 10 is met") and met.contains("it earns nothing")
+  expect player.app.game.records == records and player.press("\rw").contains("3 of 27 kinds")
+
+  next = player.press("{escape}n")
+  expect next.starts_with(" Commission 11 ") and not next.contains("Earns nothing")
+}

@@ -187,3 +187,12 @@ pub fn confirm_quit(edit page: Sheet) {
   page.write(0, sheet.rows - 1, " ".repeat(sheet.columns))
   page.keys([("Quit? The garden isn't saved.", ""), ("y", "quit"), ("Any other key", "stay")])
 }
+
+pub fn confirm_answer(edit page: Sheet) {
+  page.write(0, sheet.rows - 1, " ".repeat(sheet.columns))
+  page.keys([
+    ("Show an answer? Then this commission earns nothing.", ""),
+    ("y", "show"),
+    ("Other keys", "no"),
+  ])
+}
