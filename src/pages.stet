@@ -70,9 +70,17 @@ pub fn help(game: Game, edit page: Sheet) {
         it and you wanted Jade, lure him to a richer one.
         """,
     ),
+    (
+      "Next door",
+      """
+        n opens a neighbor's commission. Move a few perches and feeders to
+        get the pods that it asks for, and fly to earn their seeds. Esc goes
+        home. s shows an answer, but then that commission earns nothing.
+        """,
+    ),
   ]
 
-  var row = 2
+  var row = 1
   for (title, text) in sections {
     page.write(1, row, title, gold)
     page.lines(11, row, text)

@@ -96,3 +96,10 @@ test "the album counts a neighbor's kind only once it has bloomed at home" {
   expect player.press("{escape}\r\ra\r").contains("▝A▘ new!")
   expect player.press("w").contains("Album: 4 of 27 kinds")
 }
+
+test "the help has room to explain the keys for next door" {
+  var player = Player.new()
+  lines = player.press("?").lines()
+  expect lines[1].starts_with(" Genes") and lines[20].starts_with(" Next door n opens")
+  expect lines[21].ends_with("Esc goes") and lines[22].ends_with("that commission earns nothing.")
+}
