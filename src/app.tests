@@ -56,3 +56,20 @@ test "a game's number and keys grow the flowers that they always have" {
     == "medium sky, long pink, short blue, short blue, long white, long pink, medium pink, "
       + "short scarlet, long pink, short sky, medium sky, medium white"
 }
+
+test "no keys can break a screen in a game that earns seeds" (seed: Int, number: Number) {
+  var player = Player.new(seed, number), rng = random.new(seed)
+  player.solve_next()
+  player.press_unseen(:enter)
+  for _ in 0..100 {
+    player.app.press(
+      if rng.below(2) == 0 {
+        keys[rng.below(keys.size)]
+      } else {
+        :char(letters.char_list()[rng.below(letters.char_count())])
+      }
+    )
+
+    expect player.app.draw() succeeds
+  }
+}

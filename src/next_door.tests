@@ -1,4 +1,7 @@
 import random
+import ./commissions { Number }
+import ./garden
+import ./plain_birds
 import ./player { Player, down, escape, first_answer, left, line_with, right, up, words_of }
 
 fn request_on(screen: Str) -> Text { words_of(screen.lines()[22]) }
@@ -154,4 +157,35 @@ test "a commission whose answer was shown earns and records nothing, even on a l
 
   next = player.press("{escape}n")
   expect next.starts_with(" Commission 11 ") and not next.contains("Earns nothing")
+}
+
+test "in any commission, the ticks and the flight agree with the plain rules" (
+  seed: Int,
+  number: Number,
+) {
+  var player = Player.new(seed, number), rng = random.new(seed)
+  commission = Commission.new(number)
+  var layout = copy commission.start
+  _ = player.press("n")
+
+  // Some of the answer's moves give some of the pods.
+  for thing in garden.fixtures() {
+    if rng.below(4) == 0 { continue }
+    player.carry(layout.cell_of(thing), commission.answer.cell_of(thing))
+    layout.move(thing, commission.answer.cell_of(thing))
+  }
+
+  seeds = plain_birds.seeds_of(layout, commission.blooms)
+  request = request_on(player.press(""))
+  landed = player.press("\r\r")
+  notice = landed.lines()[1..9].join("\n")
+  counts =
+    commission.request.map(pod => seeds.count(set => set == (pod.first, pod.second, pod.bird)))
+  for index, pod in commission.request {
+    expect request.contains("{if counts[index] > 0 { "✓" } else { "☐" }} {pod.name()}")
+    expect notice.contains(pod.name()) == (counts[index] == 0)
+  }
+
+  expect landed.contains("You earned {counts.sum()} seed") == not counts.has(0)
+  expect player.app.game.records.visits.is_empty() == counts.has(0)
 }

@@ -103,3 +103,12 @@ test "the help has room to explain the keys for next door" {
   expect lines[1].starts_with(" Genes") and lines[20].starts_with(" Next door n opens")
   expect lines[21].ends_with("Esc goes") and lines[22].ends_with("that commission earns nothing.")
 }
+
+test "a long violet seed that's set next door isn't the wish come true" {
+  var player = Player.new()
+  while not player.app.game.records.seeds.any(seed => seed.genome.kind() == genes.wish) {
+    player.meet_next()
+  }
+
+  expect player.app.game.wish_season is none and player.press("w").contains("☆")
+}

@@ -4,7 +4,7 @@ import extra/term_ui as ui
 import extra/tui { Key }
 import ./app { App }
 import ./commissions { Commission, Number }
-import ./garden { pot_count, pot_letter }
+import ./garden { Cell, pot_count, pot_letter }
 import ./records { PlantId, Records }
 import ./view
 
@@ -66,18 +66,23 @@ pub fn Player.rearrange(edit self, edit rng: Rng) {
   }
 }
 
+// Lifts what's in one cell, and puts it down in another.
+pub fn Player.carry(edit self, from: Cell, to: Cell) {
+  for cell in [from, to] {
+    @press_unseen(:left, garden.width)
+    @press_unseen(:up, garden.height)
+    @press_unseen(:right, cell.column)
+    @press_unseen(:down, cell.row)
+    @press_unseen(:char(' '))
+  }
+}
+
 // Goes next door, and makes the moves of the commission's answer by hand.
 pub fn Player.solve_next(edit self) {
   commission = Commission.new(@app.game.next_commission else panic("none are left"))
   @press_unseen(:char('n'))
   for thing in garden.fixtures() {
-    for cell in [commission.start.cell_of(thing), commission.answer.cell_of(thing)] {
-      @press_unseen(:left, garden.width)
-      @press_unseen(:up, garden.height)
-      @press_unseen(:right, cell.column)
-      @press_unseen(:down, cell.row)
-      @press_unseen(:char(' '))
-    }
+    @carry(commission.start.cell_of(thing), commission.answer.cell_of(thing))
   }
 }
 

@@ -1,6 +1,7 @@
 import colors { ColorSupport }
 import random
 import extra/tui { Key, Run }
+import ./commissions { Number }
 import ./player { Player, line_with }
 
 // The terminal's code for the nearest color that it has.
@@ -48,4 +49,47 @@ test "in any game, all that's written can be seen, however few colors the termin
 
     expect_readable(player)
   }
+}
+
+test "in any commission, all that's written can be seen too" (seed: Int, number: Number) {
+  var player = Player.new(seed, number)
+
+  // These go through a refusal, a flight that misses and the question about an answer.
+  keys: List<Key> = [
+    :char('n'),
+    :char('a'),
+    :char(' '),
+    :enter,
+    :enter,
+    :char('s'),
+    :escape,
+    :escape,
+  ]
+  for key in keys {
+    player.press_unseen(key)
+    expect_readable(player)
+  }
+
+  // These go through the earnings, the sowing, a tree and the log.
+  player.solve_next()
+  for key in [
+    Key.tab,
+    :enter,
+    :enter,
+    :enter,
+    :enter,
+    :enter,
+    :char('a'),
+    :enter,
+    :char('a'),
+    :char('t'),
+    :down,
+    :up,
+    :char('v'),
+  ] {
+    player.press_unseen(key)
+    expect_readable(player)
+  }
+
+  expect player.press("").contains("№{number}")
 }

@@ -1,4 +1,5 @@
 import random
+import ./commissions { Commission, Pod }
 import ./player { Player, columns_of, down, first_answer, flower, line_with, up, words_of }
 import ./records { PlantId, Records }
 
@@ -164,4 +165,39 @@ test "in any game, pods with more of the genes come first, and each shows its od
   }
 
   expect gene_counts.reversed().is_sorted()
+}
+
+test "in any game, an earned pod shows its parents and odds, and its seed comes up with them" (
+  seed: Int,
+  first: u8,
+) {
+  var player = Player.new(seed, Int(first) + 1)
+  var rng = random.new(seed)
+  var pods = List<(Commission, Pod)>()
+  for _ in 0..rng.below(3) { player.play_season(edit rng) }
+  for number in Int(first) + 1..Int(first) + 4 {
+    player.meet_next()
+    commission = Commission.new(number)
+    for pod in commission.request { pods.push((commission, pod)) }
+  }
+
+  player.press_unseen(:enter, 2)
+  for pot, (commission, pod) in pods {
+    (one, other) = (commission.blooms[pod.first], commission.blooms[pod.second])
+    screen = player.press("{pot_letter(pot)}")
+    parents = "{pot_letter(pod.first)} {one.name()} × {pot_letter(pod.second)} {other.name()}"
+    expect selected_label(screen) == "№{commission.number} {parents} {pod.bird.title}"
+    expect_odds(screen, genes.odds(one, other))
+    player.press_unseen(:down)
+  }
+
+  player.press_unseen(:enter)
+  records = player.app.game.records
+  for pot, (commission, pod) in pods {
+    origin = records.origin_of(player.app.game.pots[pot]) else panic("it grew from a seed")
+    parents = [records.plants[origin.mother], records.plants[origin.father]]
+    expect origin.bird == pod.bird and parents.all(plant => plant.commission == commission.number)
+    expect Set.of(parents.map(plant => plant.genome.kind()))
+      == Set.of([commission.blooms[pod.first], commission.blooms[pod.second]])
+  }
 }
