@@ -43,6 +43,10 @@ fn main() {
     wait_for(terminal, edit screen, "Season {season}")
   }
 
+  // A flight next door ends by itself too.
+  terminal.add("\x1b\x1bnsy\r".bytes)
+  wait_for(terminal, edit screen, "Commission 1 is met")
+
   terminal.add("v".bytes)
   wait_for(terminal, edit screen, "Recorded visits")
   terminal.add("qy".bytes)
