@@ -145,6 +145,8 @@ fn App.press_in_stage(edit self, key: Key) {
 }
 
 fn App.go_next_door(edit self) {
+  proved require @stage is :arranging
+
   match @game.next_commission {
     some(number) => @stage = :next_door(NextDoor.new(Commission.new(number)))
     none => @prompt = :no_commissions_left

@@ -58,6 +58,12 @@ spec fn can_grow(id: SeedId, packet: Packet, records: Records, pots: [PlantId; p
     and every plant in records.plants { plant.seed != id }
 }
 
+spec fn all_can_grow(tin: Tin, records: Records, pots: [PlantId; pot_count]) -> Bool {
+  every packet, ids in tin {
+    every id in ids { can_grow(id, packet, records, pots) }
+  }
+}
+
 spec fn is_sound(sowing: Sowing, records: Records, pots: [PlantId; pot_count]) -> Bool {
   match sowing.seed {
     some(id) => can_grow(id, sowing.packet, records, pots)
@@ -108,9 +114,7 @@ pub type Game {
     if plant.commission is some(met) and @next_commission is some(next) { met < next }
   }
   // Each seed that the gardener holds, in the tin or in a pot, is what its pod says and can grow.
-  claim every packet, ids in @tin {
-    every id in ids { can_grow(id, packet, @records, @pots) }
-  }
+  claim all_can_grow(@tin, @records, @pots)
   claim every pot in 0..pot_count {
     if @sown[pot] is some(sowing) { is_sound(sowing, @records, @pots) }
   }
@@ -179,6 +183,12 @@ spec fn have_parents_in(seeds: [Seed], first: SeedId, pots: [PlantId; pot_count]
   every id in first..seeds.size { pots.has(seeds[id].mother) and pots.has(seeds[id].father) }
 }
 
+spec fn is_one_garden(pots: [PlantId; pot_count], records: Records) -> Bool {
+  (every plant in pots { plant < records.plants.size }) and every plant in pots {
+    records.plants[plant].commission == records.plants[pots[0]].commission
+  }
+}
+
 // This season's visits and seeds in one garden only involve the plants that are in the pots.
 spec fn stays_in_pots(
   records: Records,
@@ -233,11 +243,18 @@ fn record_day(
   pots: [PlantId; pot_count],
   edit rng: Rng,
 ) {
-  spec first_seed = records.seeds.size
+  proved require is_one_garden(pots, records)
+    and stays_in_pots(records, season, records.seeds.size, pots)
+  claim records.plants == (old records).plants and is_only_added_to(old records, records)
+  claim have_parents_in(records.seeds, (old records).seeds.size, pots)
+  claim every id in (old records).visits.size..records.visits.size {
+    records.visits[id].season == season and is_planned(records.visits[id], day, pots)
+  }
+
   for round in day {
     for flight in round.flights {
       for stop in flight.stops {
-        invariant stays_in_pots(records, season, first_seed, pots)
+        invariant stays_in_pots(records, season, (old records).seeds.size, pots)
 
         :pot(pot) = stop.thing else continue
         visit = Visit { season, hour: round.hour, bird: flight.bird, plant: pots[pot] }
@@ -295,6 +312,16 @@ pub fn Game.fly_next_door(edit self, attempt: Attempt) -> Outcome {
   require not @has_flown and @next_commission == attempt.commission.number
   proved require not @has_flown and @next_commission == attempt.commission.number
 
+  // A try that misses a pod leaves no trace, and any other meets the commission for good.
+  claim (result is :missing(_)) == not attempt.missing().is_empty()
+  claim if result is :missing(_) {
+    identical(self, old self)
+  } else {
+    @next_commission == Number.of(attempt.commission.number + 1) and not @has_seen_answer
+  }
+
+  claim not @has_flown
+
   missing = attempt.missing()
   if not missing.is_empty() { return :missing(missing) }
 
@@ -306,10 +333,14 @@ pub fn Game.fly_next_door(edit self, attempt: Attempt) -> Outcome {
   for pot, kind in commission.blooms { pots[pot] = @records.add_next_door(commission.number, kind) }
 
   first_seed = @records.seeds.size
+  prove every id: SeedId {
+    if id >= first_seed { copies_in(@tin, id) == 0 }
+  }
+
   var rng = random.stream(@seed, commission.number), harvest: Tin = Map()
   record_day(edit @records, attempt.day(), @season, pots, edit rng)
   gather(edit harvest, @records.seeds, first_seed, pots)
-  :earned(bring_home(edit @tin, harvest, commission, pots))
+  :earned(bring_home(edit @tin, harvest, commission, pots, proof_only(@records)))
 }
 
 // Puts the pods that were asked for in the tin, and leaves the rest of the harvest.
@@ -318,9 +349,23 @@ fn bring_home(
   take harvest: Tin,
   commission: Commission,
   pots: [PlantId; pot_count],
+  records: ProofOnly<Records>,
 ) -> List<Earned> {
+  proved require all_can_grow(tin, records, pots) and all_can_grow(harvest, records, pots)
+  claim all_can_grow(tin, records, pots)
+  claim every packet, _ in tin { packet is :earned(_) or (old tin).has(packet) }
+  claim every id: SeedId {
+    copies_in(tin, id) <= copies_in(old tin, id) + copies_in(old harvest, id)
+  }
+
   var all = List<Earned>()
   for pod in commission.request {
+    invariant all_can_grow(tin, records, pots) and all_can_grow(harvest, records, pots)
+    invariant every id: SeedId {
+      copies_in(tin, id) + copies_in(harvest, id)
+        == copies_in(old tin, id) + copies_in(old harvest, id)
+    }
+
     earned = Earned {
       commission: commission.number,
       pod,
