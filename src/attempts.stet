@@ -1,12 +1,13 @@
 // The gardener's arrangement of a neighbor's garden, where only a few perches and feeders may move.
-import ./commissions { Commission, Pod }
-import ./garden { Cell, Garden, Thing }
+import ./commissions { Commission, Pod, size_of }
+import ./garden { Cell, Garden, Thing, is_moved, is_within_moves }
 import ./rounds { Round }
 
 // `too_many_moves` has the number that would be used.
 pub type Refusal = pots_stay | too_many_moves(Int)
 
 pub type Attempt { pub readonly commission: Commission, pub readonly layout: Garden }
+  claim is_within_moves(@layout, @commission.start, size_of(@commission.number))
 
 pub fn Attempt.new(take commission: Commission) -> Attempt {
   Attempt { layout: commission.start, commission }
@@ -20,15 +21,34 @@ pub fn Attempt.missing(self) -> List<Pod> { @commission.missing(@layout) }
 
 // Puts a thing in a cell as at home, or else changes nothing and returns the reason.
 pub fn Attempt.move(edit self, thing: Thing, to: Cell) -> Refusal? {
+  claim if result is none {
+    is_moved(old @layout, @layout, thing, to)
+  } else {
+    @layout == old @layout
+  }
+
+  // A perch or a feeder is only refused if the garden would then break the rule above.
+  claim every after: Garden {
+    if thing is not :pot(_)
+        and is_moved(old @layout, after, thing, to)
+        and is_within_moves(after, @commission.start, size_of(@commission.number)) {
+      result is none
+    }
+  }
+
   if thing is :pot(_) or @layout.thing_at(to) is some(:pot(_)) { return :pots_stay }
 
   var layout = copy @layout
   layout.move(thing, to)
   moves = layout.moves_from(@commission.start)
-  if moves > commissions.size_of(@commission.number) { return :too_many_moves(moves) }
+  if moves > size_of(@commission.number) { return :too_many_moves(moves) }
 
   @layout = layout
   none
 }
 
-pub fn Attempt.arrange_answer(edit self) { @layout = @commission.answer }
+pub fn Attempt.arrange_answer(edit self) {
+  claim @missing().is_empty()
+
+  @layout = @commission.answer
+}

@@ -46,8 +46,14 @@ pub type Commission {
   pub readonly request: List<Pod>,
   pub readonly answer: Garden,
 }
+  // Every commission can be met within its moves, without moving a pot.
+  where every pot in 0..pot_count { answer.cell_of(:pot(pot)) == start.cell_of(:pot(pot)) },
+    answer.moves_from(start) <= size_of(number),
+    request.all(pod => forecast(answer, blooms).has(pod))
 
 pub fn Commission.new(number: Number) -> Commission {
+  claim result.number == number
+
   if number == 1 { return first() }
 
   var rng = random.new(number)

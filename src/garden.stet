@@ -119,8 +119,22 @@ pub fn Garden.cell_of(self, thing: Thing) -> Cell { @cells[thing.slot()] }
 
 pub fn Garden.thing_at(self, cell: Cell) -> Thing? { thing_in(try @cells.find(cell)) }
 
+spec fn away_from(layout: Garden, start: Garden) -> Int {
+  [Thing.perch(0), :perch(1), :perch(2), :feeder(0), :feeder(1)].count(
+    thing => layout.cell_of(thing) != start.cell_of(thing)
+  )
+}
+
+// No pot has left its cell in `start`, and no more than `moves` other things have.
+pub spec fn is_within_moves(layout: Garden, start: Garden, moves: Int) -> Bool {
+  away_from(layout, start) <= moves
+    and every pot in 0..pot_count { layout.cell_of(:pot(pot)) == start.cell_of(:pot(pot)) }
+}
+
 // Counts the perches and feeders that stand away from their cells in `start`.
 pub fn Garden.moves_from(self, start: Garden) -> Int {
+  claim result == away_from(self, start)
+
   fixtures().count(thing => @cell_of(thing) != start.cell_of(thing))
 }
 
