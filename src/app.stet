@@ -4,7 +4,7 @@ import ./arranging { Arranging }
 import ./blooming { Blooming }
 import ./commissions { Commission, Number }
 import ./flying { Flying }
-import ./game { Earned, Game }
+import ./game { Earned, Game, is_home_untouched }
 import ./genes
 import ./next_door { NextDoor }
 import ./pages
@@ -55,11 +55,21 @@ pub type App {
       @game.next_commission == trip.attempt.commission.number
     else => true
   }
+  claim every method { keeps_home(old self, self) }
 
 pub fn App.new(seed: Int, first_commission: Number = 1) -> App {
   claim identical(result.game, Game.new(seed, first_commission))
 
   App { game: Game.new(seed, first_commission) }
+}
+
+spec fn App.is_away(self) -> Bool { @stage is :next_door(_) | :flying_next_door(_, _) }
+
+// Nothing changes at home on the way next door, while there or on the way back.
+spec fn keeps_home(before: App, after: App) -> Bool {
+  if before.is_away() or after.is_away() {
+    is_home_untouched(before.game, after.game) and before.arranging == after.arranging
+  }
 }
 
 pub fn App.press(edit self, key: Key) {

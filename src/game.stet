@@ -128,6 +128,10 @@ pub type Game {
   claim if not @has_flown {
     (every packet, _ in @tin { packet is :earned(_) }) and every sowing in @sown { sowing is none }
   }
+  // An answer that was seen isn't forgotten until its commission is met.
+  claim every method {
+    if old @has_seen_answer and @next_commission == old @next_commission { @has_seen_answer }
+  }
   // The game never swaps its records for others.
   claim every method { is_only_added_to((old self).records, @records) }
 
@@ -304,8 +308,28 @@ fn pot_of(plant: PlantId, pots: [PlantId; pot_count]) -> Pot {
 // How a flight next door ends. A commission that's met after its answer was shown earns nothing.
 pub type Outcome = missing(List<Pod>) | earned(List<Earned>) | met_with_answer
 
+// All is as it was, even the luck, but for the seeds and records that commissions have added.
+pub spec fn is_home_untouched(before: Game, after: Game) -> Bool {
+  before.season == after.season
+    and before.layout == after.layout
+    and before.pots == after.pots
+    and before.has_flown == after.has_flown
+    and before.wish_season == after.wish_season
+    and before.sown == after.sown
+    and identical(before.rng, after.rng)
+    and (every id: SeedId { copies_in(before.tin, id) <= copies_in(after.tin, id) })
+    and is_only_added_to(before.records, after.records)
+    and every id in before.records.plants.size..after.records.plants.size {
+      after.records.plants[id].commission is not none
+    }
+}
+
 // Gives up what the next commission would earn.
-pub fn Game.see_answer(edit self) { @has_seen_answer = true }
+pub fn Game.see_answer(edit self) {
+  claim is_home_untouched(old self, self) and @has_seen_answer
+
+  @has_seen_answer = true
+}
 
 // Lets the birds fly in the neighbor's garden.
 pub fn Game.fly_next_door(edit self, attempt: Attempt) -> Outcome {
@@ -320,7 +344,25 @@ pub fn Game.fly_next_door(edit self, attempt: Attempt) -> Outcome {
     @next_commission == Number.of(attempt.commission.number + 1) and not @has_seen_answer
   }
 
-  claim not @has_flown
+  claim is_home_untouched(old self, self)
+  claim if old @has_seen_answer {
+    identical(@records, old @records) and identical(@tin, old @tin)
+  }
+
+  // The neighbor's plants are recorded in the order of their pots, and no visit is made up.
+  spec first_plant = (old @records).plants.size
+  claim if result is :earned(_) {
+    @records.plants.size == first_plant + pot_count and every pot in 0..pot_count {
+      @records.plants[first_plant + pot].genome.kind() == attempt.commission.blooms[pot]
+    }
+  }
+
+  claim every id in (old self).records.visits.size..@records.visits.size {
+    any pots: [PlantId; pot_count] {
+      (every pot in 0..pot_count { pots[pot] == first_plant + pot })
+        and is_planned(@records.visits[id], attempt.day(), pots)
+    }
+  }
 
   missing = attempt.missing()
   if not missing.is_empty() { return :missing(missing) }
@@ -355,7 +397,9 @@ fn bring_home(
   claim all_can_grow(tin, records, pots)
   claim every packet, _ in tin { packet is :earned(_) or (old tin).has(packet) }
   claim every id: SeedId {
-    copies_in(tin, id) <= copies_in(old tin, id) + copies_in(old harvest, id)
+    copies_in(old tin, id)
+      <= copies_in(tin, id)
+      <= copies_in(old tin, id) + copies_in(old harvest, id)
   }
 
   var all = List<Earned>()
