@@ -2,7 +2,6 @@
 //
 // A commission is made backward: move a few perches and feeders at random, and ask for pods that
 // this has brought about. So it always has an answer.
-import arrays
 import random { Rng }
 import ./birds { Bird }
 import ./garden { Cell, Garden, Pot, pot_count, pot_letter }
@@ -64,12 +63,13 @@ pub fn Commission.new(number: Number) -> Commission {
 
 // The starting garden, where perch 2 can bring blue H and white K together.
 fn first() -> Commission {
-  var answer = Garden.new()
+  var blooms = [Wild.white.kind; pot_count], answer = Garden.new()
+  for pot in 0..pot_count { blooms[pot] = garden.first_plant(pot).kind }
   answer.move(:perch(1), Cell { column: 8, row: 4 })
   Commission {
     number: 1,
     start: Garden.new(),
-    blooms: arrays.filled_by(pot => garden.first_plant(pot).kind),
+    blooms,
     request: [Pod { first: 7, second: 10, bird: :jade }],
     answer,
   }
@@ -79,7 +79,8 @@ fn first() -> Commission {
 fn draw(number: Number, edit rng: Rng) -> Commission? {
   size = size_of(number)
   kinds = genes.all_kinds().filter(kind => 2 <= kind.strength() <= 4)
-  blooms = arrays.map([0; pot_count], _ => kinds[rng.below(kinds.size)])
+  var blooms = [kinds[0]; pot_count]
+  for edit bloom in blooms { bloom = kinds[rng.below(kinds.size)] }
 
   var start = Garden.new(), cells = garden.all_cells()
   rng.shuffle(edit cells)
