@@ -1,4 +1,5 @@
 // The gardener's arrangement of a neighbor's garden, where only a few perches and feeders may move.
+import ./birds { Hour }
 import ./commissions { Commission, Pod, size_of }
 import ./garden { Cell, Garden, Thing, is_moved, is_within_moves }
 import ./rounds { Round }
@@ -15,9 +16,23 @@ pub fn Attempt.new(take commission: Commission) -> Attempt {
 
 pub fn Attempt.moves_used(self) -> Int { @layout.moves_from(@commission.start) }
 
-pub fn Attempt.day(self) -> List<Round> { rounds.plan_day(@layout, @commission.blooms) }
+pub fn Attempt.day(self) -> List<Round> {
+  // The birds' rules are applied to the neighbor's garden as the gardener left it.
+  claim result.size == 3
+  claim every hour: Hour {
+    result[Int(hour)] == rounds.plan(@layout, @commission.blooms, hour)
+  }
 
-pub fn Attempt.missing(self) -> List<Pod> { @commission.missing(@layout) }
+  rounds.plan_day(@layout, @commission.blooms)
+}
+
+pub fn Attempt.missing(self) -> List<Pod> {
+  claim result.is_empty() == every pod in @commission.request {
+    commissions.forecast(@layout, @commission.blooms).has(pod)
+  }
+
+  @commission.missing(@layout)
+}
 
 // Puts a thing in a cell as at home, or else changes nothing and returns the reason.
 pub fn Attempt.move(edit self, thing: Thing, to: Cell) -> Refusal? {

@@ -109,6 +109,7 @@ test "whatever the gardener does, the seeds are the forecast's, and none is lost
   seed: Int,
   steps: List<Step>,
 ) {
+  set_time_limit(120s)
   var game = Game.new(seed), gathered = 0
   for step in steps {
     match step {

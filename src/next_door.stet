@@ -41,6 +41,8 @@ pub fn NextDoor.press(edit self, key: Key) {
 
 // Arranges an answer, in return for what the commission would have earned.
 pub fn NextDoor.show_answer(edit self, edit game: Game) {
+  claim game.has_seen_answer and @attempt.missing().is_empty()
+
   game.see_answer()
   @attempt.arrange_answer()
   @arranging.let_go()
