@@ -1,7 +1,10 @@
 # Notes
 
 ## Open questions
-None.
+- What should a bird do when its ribbon's perch doesn't pay? The ticket says that it defends that
+  perch in each round, but SPEC.md and rule 1 below say that a bird defends only while that pays.
+  Rule 1 is kept: for that round the bird flies a circuit, and its perch stays empty. It doesn't
+  take a perch with no ribbon instead, even one that would pay.
 
 ## What must always hold
 1. A bird defends a patch only while the nectar that it can drink there repays the cost of chasing
@@ -10,13 +13,15 @@ None.
 3. Every seed's pollen traveled on recorded visits, and the bird that a family tree names is the one
    that flew from the father straight to the mother.
 4. A defended patch is private: no other bird drinks there.
-5. The birds do what the forecast showed, so I get the crosses that I arranged.
+5. The birds do what the forecast showed, with ribbons or without, so I get the crosses that I
+   arranged.
 6. A seed grows only once, and nothing that I move is lost or ends up on top of something else.
 7. The long violet flower doesn't exist at the start, and is never out of reach for good.
 8. Every commission can be met within its moves, without moving a pot.
 9. A seed from next door has one copy of each gene from each parent, has recorded visits behind it,
    and grows once at most.
 10. Going next door changes nothing at home but the seeds and records that I bring back.
+11. No bird takes a perch that has another's ribbon.
 
 ## Other rules
 **Flowers**
@@ -34,10 +39,21 @@ None.
 - Chasing takes one step for each of the other two birds, plus the steps from the perch to each pot
   and feeder. A step costs Ember 2, Jade 3 and Needle 4.
 - A patch that exactly breaks even repays its cost, so the bird stays.
-- The birds choose afresh in each round, in that order. Each takes the free perch that leaves it the
-  most, and the lower number wins a tie.
-- A perch's sums in the sidebar suppose that each bird has first pick. The forecast has the real
-  ones.
+- The birds choose afresh in each round, in that order. One with no ribbon takes the free perch that
+  leaves it the most, and the lower number wins a tie. A perch with a ribbon isn't free.
+- A perch's sums in the sidebar suppose that each bird has first pick, whatever the ribbons. The
+  forecast has the real ones.
+
+**Ribbons**
+- Each bird has one ribbon, and a perch holds one at most. A game starts with none tied, and there
+  are none next door.
+- While arranging at home, with nothing lifted, `r` on a perch changes its ribbon to Ember's, Jade's,
+  Needle's and then none, skipping any that's on another perch. Anywhere else it does nothing.
+- A bird with a ribbon defends that perch whenever it pays, even if another would leave it more.
+  Otherwise it flies a circuit.
+- A ribbon keeps the perch, and not the flowers near it. An earlier bird whose patch overlaps still
+  takes those first.
+- A ribbon moves with its perch, and stays from season to season.
 
 **Routes and pollen**
 - A defender visits all that it can drink from in its patch. Any other bird makes up to three stops
@@ -72,6 +88,8 @@ None.
   their own starting cells, so a swap uses two, even of the two feeders.
 - A drop on a pot, or one that would use too many moves, is refused, and the thing stays lifted.
   While it's held over such a cell, the screen shows and forecasts the garden as it stands.
+- While a perch's or a feeder's starting cell is empty, it shows that thing's outline and number.
+  The feeders are numbered next door, since only a feeder's own cell returns its move.
 - A flight that misses a pod records nothing, and the arrangement stays. Going home forgets it.
 - A flight that has every pod earns those pods with all their seeds. The day's visits join the log,
   which also shows the seeds that stayed next door. The neighbor's 12 plants take the next numbers.
