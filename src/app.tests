@@ -1,4 +1,7 @@
+import codec
 import random
+import sha256
+import ./garden
 import ./player { Player, escape }
 
 test "quitting takes a y, and any other key only cancels it" {
@@ -55,6 +58,34 @@ test "a game's number and keys grow the flowers that they always have" {
   expect player.app.game.blooms().map(kind => kind.name()).join(", ")
     == "medium sky, long pink, short blue, short blue, long white, long pink, medium pink, "
       + "short scarlet, long pink, short sky, medium sky, medium white"
+}
+
+// These digests were written down before there were ribbons.
+test "without ribbons, games have the visits and the seeds that they always have" {
+  var all = ""
+  for seed in 1..=50 {
+    var player = Player.new(seed), rng = random.new(seed)
+    for _ in 0..6 { player.play_season(edit rng) }
+    records = player.app.game.records
+    all.add("{records.visits} {records.seeds.map(set => (set.delivery, set.genome.kind()))}\n")
+  }
+
+  expect codec.hex(sha256.sha256(all)[..8]) == "3881df3287f63965"
+}
+
+test "every commission has the garden, the request and the answer that it always has" {
+  set_time_limit(120s)
+  var all = ""
+  for number in 1..=999 {
+    commission = Commission.new(number)
+    all.add("{commission.blooms} {commission.request}\n")
+    for layout in [commission.start, commission.answer] {
+      cells = garden.all_things().map(thing => layout.cell_of(thing))
+      all.add("{cells} {commissions.forecast(layout, commission.blooms)}\n")
+    }
+  }
+
+  expect codec.hex(sha256.sha256(all)[..8]) == "78071bedf89fddf8"
 }
 
 test "no keys can break a screen in a game that earns seeds" (seed: Int, number: Number) {
