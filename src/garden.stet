@@ -1,4 +1,5 @@
-// Where the pots, perches and feeders stand.
+// Where the pots, perches and feeders stand, and whose ribbon is on each perch.
+import ./birds { Bird }
 import ./genes { Wild }
 
 pub const width = 13
@@ -72,7 +73,10 @@ pub fn all_things() -> List<Thing> { List.filled_by(thing_count, slot => thing_i
 // The perches and the feeders.
 pub fn fixtures() -> List<Thing> { all_things().filter(thing => thing is not :pot(_)) }
 
-pub type Garden { cells: [Cell; thing_count] }
+pub type Garden {
+  cells: [Cell; thing_count],
+  pub readonly ribbons: [Bird?; perch_count] = [none; perch_count],
+}
   // Nothing stands on top of anything else.
   claim every a in 0..thing_count {
     every b in 0..thing_count {
@@ -157,4 +161,17 @@ pub fn Garden.move(edit self, thing: Thing, to: Cell) {
   } else {
     @cells[thing.slot()] = to
   }
+}
+
+pub fn Garden.has_ribbon_of(self, bird: Bird) -> Bool { @ribbons.has(bird) }
+
+// Ties the next ribbon in pecking order that isn't on another perch, or none after the last.
+pub fn Garden.change_ribbon(edit self, perch: Perch) {
+  first = if @ribbons[perch] is some(bird) { Int(bird) + 1 } else { 0 }
+  @ribbons[perch] = Bird.all[first..].first_where(bird => not @has_ribbon_of(bird))
+}
+
+// A bird with a ribbon may only take that perch, and any other bird only one that has none.
+pub fn Garden.allows(self, bird: Bird, perch: Perch) -> Bool {
+  if @has_ribbon_of(bird) { @ribbons[perch] == bird } else { @ribbons[perch] is none }
 }

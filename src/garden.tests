@@ -22,3 +22,24 @@ expect at(3, 3).offset(1, -1) == at(4, 2)
 expect at(3, 3).steps_to(at(5, 4)) == 2
 expect pot_letter(11) == 'L' and pot_named('l') == 11 and pot_named('C') == 2
 expect pot_named('m') is none and pot_named('1') is none
+
+// The ribbons that a perch has after each of four changes.
+fn cycle_of(take garden: Garden, perch: Perch) -> List<Bird?> {
+  var seen = List<Bird?>()
+  for _ in 0..4 {
+    garden.change_ribbon(perch)
+    seen.push(garden.ribbons[perch])
+  }
+
+  seen
+}
+
+test "a perch's ribbon goes through the pecking order, and skips those on other perches" {
+  var garden = Garden.new()
+  expect cycle_of(garden, each(0..3)) == [:ember, :jade, :needle, none]
+  for _ in 0..2 { garden.change_ribbon(2) }
+  expect cycle_of(garden, 0) == [:ember, :needle, none, :ember]
+  for _ in 0..2 { garden.change_ribbon(1) }
+  expect cycle_of(garden, 0) == [:ember, none, :ember, none]
+  expect cycle_of(garden, 2) == [none, :ember, :jade, none]
+}

@@ -40,10 +40,13 @@ fn Scene.apart(self, from: Cell, thing: Thing) -> (Int, Int) {
   ((from.column - to.column).abs(), (from.row - to.row).abs())
 }
 
-// Lists what each free perch has for a bird, once the birds ahead of it have chosen.
+// Lists what each perch that a bird may take has for it, once the birds ahead of it have chosen.
 pub fn Scene.offers(self, bird: Bird, ahead: [Outing]) -> List<Offer> {
   var offers = List<Offer>()
+  own = @layout.ribbons.find_where(ribbon => ribbon == bird)
   for perch in 0..3 {
+    if own is some(tied) and perch != tied { continue }
+    if @layout.ribbons[perch] is some(owner) and owner != bird { continue }
     if ahead.any(outing => outing.perch == perch) { continue }
 
     var things = List<Thing>(), steps = 2

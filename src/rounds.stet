@@ -81,8 +81,9 @@ spec fn is_real(patch: Patch, layout: Garden, all: [Source], ahead: [Flight]) ->
     and patch.sources == unguarded_near(patch.center, all, ahead)
 }
 
-// The patches that a bird could still take, after those ahead of it in the pecking order.
-fn patches_left(layout: Garden, all: [Source], ahead: [Flight]) -> List<Patch> {
+// The patches that a bird could still take, given the ribbons and those ahead of it in the pecking
+// order.
+fn patches_left(bird: Bird, layout: Garden, all: [Source], ahead: [Flight]) -> List<Patch> {
   claim every patch in result {
     every source in patch.sources {
       every flight in ahead { not flight.guards(source) }
@@ -101,7 +102,7 @@ fn patches_left(layout: Garden, all: [Source], ahead: [Flight]) -> List<Patch> {
   for perch in 0..perch_count {
     invariant every patch in offered { is_real(patch, layout, all, ahead) }
 
-    if not ahead.any(flight => flight.patch?.perch == perch) {
+    if layout.allows(bird, perch) and not ahead.any(flight => flight.patch?.perch == perch) {
       offered.push(patches.patch_at(layout, perch, unguarded))
     }
   }
@@ -175,7 +176,7 @@ fn pick_patch(bird: Bird, hour: Hour, layout: Garden, all: [Source], ahead: [Fli
     every source in patch.sources { all.has(source) }
   }
 
-  patches.choose(bird, hour, patches_left(layout, all, ahead))
+  patches.choose(bird, hour, patches_left(bird, layout, all, ahead))
 }
 
 // Plans one round. The birds pick patches in pecking order, and then those that have none slip
@@ -263,7 +264,7 @@ pub fn Round.flight_of(self, bird: Bird) -> Flight {
 // A patch that has nothing for it to drink doesn't count.
 pub fn Round.best_offer(self, layout: Garden, blooms: [Kind; pot_count], bird: Bird) -> Patch? {
   ahead = @flights.filter(flight => Int(flight.bird) < Int(bird))
-  offered = patches_left(layout, sources(layout, blooms), ahead)
+  offered = patches_left(bird, layout, sources(layout, blooms), ahead)
   patches.best_patch(bird, @hour, offered.filter(patch => patch.nectar(bird, @hour) > 0))
 }
 

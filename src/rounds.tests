@@ -78,11 +78,13 @@ test "a flower that's visited twice running sets no seed with itself" {
 // This works from the garden itself, and not from the patch that the bird was offered.
 test "in any garden, a defended patch is all that's free near its perch, and it pays" (
   moves: List<(Thing, Cell)>,
+  ribbon_changes: List<Perch>,
   blooms: [Kind; pot_count],
   hour: Hour,
 ) {
   var layout = Garden.new(), guarded = Set<Thing>(), drunk = Set<Thing>(), perches = Set<Int>()
   for (thing, cell) in moves { layout.move(thing, cell) }
+  for perch in ribbon_changes { layout.change_ribbon(perch) }
   round = plan(layout, blooms, hour)
   expect round.flights.size == 3
   for bird in Bird.all {
@@ -180,4 +182,46 @@ test "the plain rules are followed with each bird on each perch, and with 0 to 3
   }
 
   expect held.size == 9 and defender_counts.size == 4
+}
+
+test "the plain rules are followed with the ribbons tied in each of the 34 ways" {
+  var rng = random.new(1), ways = Set<[Bird?; 3]>(), held = Set<(Bird, Int, Bool)>()
+  for _ in 0..3000 {
+    var scene = draw_scene(edit rng)
+    for _ in 0..rng.below(12) { scene.layout.change_ribbon(rng.below(3)) }
+    expect_plain_round(scene)
+    ways.add(scene.layout.ribbons)
+    for outing in scene.outings() {
+      perch = scene.layout.ribbons.find(outing.bird) else continue
+      held.add((outing.bird, perch, outing.perch is not none))
+    }
+  }
+
+  // Each bird has both defended and given up its ribbon's perch, whichever that was.
+  expect ways.size == 34 and held.size == 18
+}
+
+test "a bird gives up its ribbon's perch when that stops paying, and takes no other" {
+  var layout = corner_garden()
+  layout.move(:feeder(1), Cell { column: 7, row: 1 })
+  expect plan(layout, [scarlet; pot_count], :evening).flight_of(:ember).patch?.perch == 1
+
+  layout.change_ribbon(0)
+  day = plan_day(layout, [scarlet; pot_count])
+  expect day.map(round => round.flight_of(:ember).patch?.perch) == [0, 0, none]
+  expect things(day[2].flight_of(:ember)) == [:pot(0), :pot(1), :feeder(1)]
+}
+
+test "a ribbon keeps the others off a perch that its own bird can't use" {
+  var layout = corner_garden()
+  for _ in 0..3 { layout.change_ribbon(0) }
+  expect plan(layout, [scarlet; pot_count], :morning).flights.all(flight => flight.patch is none)
+}
+
+test "an earlier bird's patch still takes the flowers near a ribbon's perch" {
+  var layout = corner_garden()
+  layout.move(:perch(1), Cell { column: 2, row: 0 })
+  for _ in 0..2 { layout.change_ribbon(0) }
+  round = plan(layout, [scarlet; pot_count], :morning)
+  expect round.flight_of(:ember).patch?.perch == 1 and round.flight_of(:jade).patch is none
 }
