@@ -1,10 +1,10 @@
-// The screen on which the gardener moves pots, perches and feeders.
+// The screen on which the gardener moves pots, perches and feeders, and ties ribbons.
 import extra/tui { Key }
 import ./advice
 import ./birds { Hour }
 import ./forecast
 import ./game { Game }
-import ./garden { Cell, Garden, Pot, Thing, pot_count }
+import ./garden { Cell, Garden, Perch, Pot, Thing, pot_count }
 import ./genes { Kind }
 import ./lawn
 import ./rounds { Round }
@@ -32,12 +32,23 @@ pub fn Arranging.pointed_pot(self, game: Game) -> Pot? {
   if @preview(game).thing_at(@cursor) is some(:pot(pot)) { pot } else { none }
 }
 
+// Returns the perch whose ribbon `r` would change.
+fn Arranging.perch_to_tie(self, game: Game) -> Perch? {
+  if @carried is none and game.layout.thing_at(@cursor) is some(:perch(perch)) {
+    perch
+  } else {
+    none
+  }
+}
+
 pub fn Arranging.press(edit self, edit game: Game, key: Key) {
   proved require not game.has_flown
 
   if @dropped_by(key) is some(thing) {
     game.move(thing, @cursor)
     @let_go()
+  } else if key is :char('r') and @perch_to_tie(game) is some(perch) {
+    game.change_ribbon(perch)
   } else {
     @point_or_lift(game.layout, key)
   }
@@ -88,6 +99,7 @@ pub fn Arranging.draw(self, game: Game, edit page: Sheet) {
   day = rounds.plan_day(layout, blooms)
   @paint_garden(edit page, layout, blooms, day)
   if pot is some(pointed) { sidebar.paint_origin(edit page, game, pointed) }
+  if @perch_to_tie(game) is some(perch) { sidebar.paint_ribbon_key(edit page, layout, perch) }
   page.write(1, 22, advice.for_garden(blooms, day, pot), sheet.gold)
   @paint_keys(edit page, [("t", "tree"), ("n", "neighbor")])
 }

@@ -42,6 +42,8 @@ pub fn paint_birds(
       paint_sums(edit page, patch, bird, hour)
     } else if round.best_offer(layout, blooms, bird) is some(patch) {
       paint_sums(edit page, patch, bird, hour)
+    } else if layout.has_ribbon_of(bird) {
+      page.add("nothing to drink near its ribbon's perch", faint)
     } else {
       page.add("nothing to drink near a free perch", faint)
     }

@@ -5,7 +5,7 @@ import random { Rng }
 import ./attempts { Attempt }
 import ./birds { Bird, Hour }
 import ./commissions { Commission, Number, Pod }
-import ./garden { Cell, Garden, Pot, Thing, pot_count }
+import ./garden { Cell, Garden, Perch, Pot, Thing, pot_count }
 import ./genes { Kind, Wild }
 import ./records { PlantId, Records, Seed, SeedId, Visit, is_only_added_to }
 import ./rounds { Cross, Round }
@@ -177,6 +177,13 @@ pub fn Game.move(edit self, thing: Thing, to: Cell) {
   claim @pots == old @pots
 
   @layout.move(thing, to)
+}
+
+pub fn Game.change_ribbon(edit self, perch: Perch) {
+  require not @has_flown
+  proved require not @has_flown
+
+  @layout.change_ribbon(perch)
 }
 
 pub fn pod_of(cross: Cross) -> Packet {

@@ -66,6 +66,7 @@ pub fn paint_things(edit page: Sheet, layout: Garden, blooms: [Kind; pot_count])
       :perch(perch) => {
         page.write(x, y, "━┳━", wood)
         page.write(x, y + 1, " ┃{perch + 1}", wood)
+        if layout.ribbons[perch] is some(bird) { page.write(x, y + 1, "∞", art.plumage(bird)) }
       }
       :feeder(_) => {
         page.write(x, y, " ▆ ", syrup)

@@ -17,6 +17,9 @@ pub const escape = "\x1b"
 // In the starting garden, this moves perch 2 two cells left and two down.
 pub const first_answer: Text = "h\t\t {left}{left}{down}{down} "
 
+// In the starting garden, this swaps pots I and B, and ties Jade's ribbon to perch 1.
+pub const perch_for_jade: Text = "i b \trr"
+
 pub data Player { app: App, session: ui.Session }
 
 // Starts in the garden, just past the welcome.

@@ -1,6 +1,8 @@
 import colors { ColorSupport }
 import random
 import extra/tui { Key, Run }
+import ./art
+import ./birds { Bird }
 import ./commissions { Number }
 import ./player { Player, line_with }
 
@@ -30,6 +32,15 @@ fn expect_readable(player: Player) {
   for palette in [ColorSupport.ansi16, :ansi256, :true_color] {
     expect page.invisible(palette) == ""
   }
+}
+
+test "a ribbon has its bird's color, and can be seen under the cursor or away from it" {
+  var player = Player.new()
+  bird = each(Bird.all)
+  _ = player.press("{"\t".repeat(each(1..=3))}{"r".repeat(Int(bird) + 1)}{each("", "a", "\r")}")
+  ribbons = player.app.draw().marks.filter(mark => mark.char == '∞')
+  expect ribbons.map(mark => mark.color) == [art.plumage(bird)]
+  expect_readable(player)
 }
 
 test "in any game, all that's written can be seen, however few colors the terminal has" (

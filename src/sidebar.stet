@@ -87,6 +87,7 @@ fn paint_perch(
 ) {
   patch = patches.patch_at(layout, perch, rounds.sources(layout, blooms))
   page.write(left, 1, "Perch {perch + 1}", gold)
+  if layout.ribbons[perch] is some(bird) { page.add("  {bird.title}'s ribbon", art.plumage(bird)) }
   page.write(left, 2, "{patch.intruders()} intruders to chase")
   page.write(left, 4, "{hour.name.pad_end(8)}nectar chasing", faint)
   for index, bird in Bird.all {
@@ -100,6 +101,15 @@ fn paint_perch(
   }
 
   page.write(left, 8, "if each had first pick", faint)
+}
+
+// Adds the key that works on a perch at home.
+pub fn paint_ribbon_key(edit page: Sheet, layout: Garden, perch: Perch) {
+  page.write(left, 3, "r ", gold)
+  page.add(
+    if layout.ribbons[perch] is none { "ties a bird's ribbon" } else { "changes the ribbon" },
+    faint,
+  )
 }
 
 // Lists the pods that these crosses fill. Those of the pot under the cursor come first.
