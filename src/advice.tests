@@ -88,6 +88,7 @@ test "in any game, the advice is borne out by the flight that follows" (seed: In
     for _ in 0..rng.below(5) { player.play_season(edit rng) }
   }
 
+  player.maybe_tie_ribbons(edit rng)
   for _ in 0..rng.below(3) { player.rearrange(edit rng) }
   on_a_perch = player.press("a\t")
   on_pots = List.filled_by(pot_count, pot => player.press("{pot_letter(pot)}"))

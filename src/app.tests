@@ -36,7 +36,7 @@ const keys: List<Key> = [
   :page_down,
 ]
 
-const letters = "abcdefghijkl   123tvw?qnsyé"
+const letters = "abcdefghijkl   123tvw?qnsyrré"
 
 test "no keys can break a screen" (seed: Int) {
   var app = App.new(seed), rng = random.new(seed)

@@ -1,5 +1,5 @@
 import ./game { Game }
-import ./garden { Cell, Thing }
+import ./garden { Cell, Perch, Thing }
 import ./player { Player }
 
 // Lets the time pass a tick at a time, and returns the screen.
@@ -29,9 +29,13 @@ test "skipping the flight gives the same seeds as watching it" {
   expect watcher.app.game.records.seeds == skipper.app.game.records.seeds
 }
 
-test "in any garden, the birds are seen to make every stop" (moves: List<(Thing, Cell)>) {
+test "in any garden, the birds are seen to make every stop" (
+  moves: List<(Thing, Cell)>,
+  ribbon_changes: List<Perch>,
+) {
   var game = Game.new(1), flying = Flying.new(), seen = List<Round>()
   for (thing, cell) in moves { game.move(thing, cell) }
+  for perch in ribbon_changes { game.change_ribbon(perch) }
   day = game.day()
   loop {
     seen = flying.so_far(day)

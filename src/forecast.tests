@@ -52,8 +52,9 @@ fn plain_line(scene: Scene, bird: Bird) -> Text {
 
   start = "{bird.title} {marks.join("")}"
   offers = scene.offers(bird, outings[..turn]).filter(offer => offer.nectar > 0)
-  best = plain_birds.best_of(offers)
-    else return "{start} circuit {route} nothing to drink near a free perch"
+  place = if scene.layout.ribbons.has(bird) { "its ribbon's perch" } else { "a free perch" }
+  best =
+    plain_birds.best_of(offers) else return "{start} circuit {route} nothing to drink near {place}"
   perch = "perch {best.perch + 1}"
   if outings[turn].perch is none {
     "{start} circuit {route} {perch} won't pay: nectar {best.nectar} < chasing {best.cost}"
@@ -96,6 +97,7 @@ test "in any game, the birds make the visits that the screen forecast" (
 ) {
   var player = Player.new(seed), rng = random.new(seed)
   for _ in 0..rng.below(5) { player.play_season(edit rng) }
+  player.maybe_tie_ribbons(edit rng)
   player.rearrange(edit rng)
   if is_carrying {
     _ = player.press("a {garden.pot_letter(rng.below(pot_count))}{right}")

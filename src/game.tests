@@ -103,7 +103,7 @@ fn planned_visits(game: Game) -> List<Visit> {
   })))
 }
 
-type Step = move(Thing, Cell) | sow(Pot, u8) | unsow(Pot) | meet | advance
+type Step = move(Thing, Cell) | change_ribbon(Perch) | sow(Pot, u8) | unsow(Pot) | meet | advance
 
 test "whatever the gardener does, the seeds are the forecast's, and none is lost or doubled" (
   seed: Int,
@@ -114,6 +114,7 @@ test "whatever the gardener does, the seeds are the forecast's, and none is lost
   for step in steps {
     match step {
       :move(thing, to) => if not game.has_flown { game.move(thing, to) }
+      :change_ribbon(perch) => if not game.has_flown { game.change_ribbon(perch) }
       :sow(pot, choice) => if game.has_flown {
         packets = game.packets()
         _ = game.sow(pot, packets[choice % packets.size])

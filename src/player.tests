@@ -69,6 +69,16 @@ pub fn Player.rearrange(edit self, edit rng: Rng) {
   }
 }
 
+// Half of the time, presses `r` a few times on each perch. The cursor ends on the last.
+pub fn Player.maybe_tie_ribbons(edit self, edit rng: Rng) {
+  if rng.below(2) == 0 { return }
+  @press_unseen(:char('a'))
+  for _ in 0..garden.perch_count {
+    @press_unseen(:tab)
+    @press_unseen(:char('r'), rng.below(4))
+  }
+}
+
 // Lifts what's in one cell, and puts it down in another.
 pub fn Player.carry(edit self, from: Cell, to: Cell) {
   for cell in [from, to] {

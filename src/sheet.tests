@@ -48,6 +48,7 @@ test "in any game, all that's written can be seen, however few colors the termin
 ) {
   var player = Player.new(seed), rng = random.new(seed)
   for _ in 0..rng.below(5) { player.play_season(edit rng) }
+  player.maybe_tie_ribbons(edit rng)
   player.rearrange(edit rng)
 
   // These go through the garden, the flight, the sowing, the blooms and the pages.

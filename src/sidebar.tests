@@ -35,6 +35,7 @@ test "the pointed pot's pods are listed first" {
 test "in any game, the birds set the seeds that the sidebar forecast" (seed: Int) {
   var player = Player.new(seed), rng = random.new(seed)
   for _ in 0..rng.below(5) { player.play_season(edit rng) }
+  player.maybe_tie_ribbons(edit rng)
   player.rearrange(edit rng)
   lines = player.press("").lines()[10..19].map(line => words_of(columns_of(line, left, 80)))
   seeds_before = player.app.game.records.seeds.size
@@ -75,8 +76,11 @@ test "in any game, a pot names the bird that bred its plant" (seed: Int, pot: Po
 test "in any game, a perch's sums are the plain rules'" (seed: Int, perch: Perch, hour: Hour) {
   var player = Player.new(seed), rng = random.new(seed)
   for _ in 0..3 { player.play_season(edit rng) }
-  lines = player.press("a{"\t".repeat(perch + 1)}{Int(hour) + 1}").lines()
   scene = Scene { layout: player.app.game.layout, blooms: player.app.game.blooms(), hour }
+
+  // The sums are for a bird that has first pick, so ribbons don't change them.
+  player.maybe_tie_ribbons(edit rng)
+  lines = player.press("a{"\t".repeat(perch + 1)}{Int(hour) + 1}").lines()
   for index, bird in Bird.all {
     offer = scene.offers(bird, [])[perch]
     sign = if offer.nectar < offer.cost { "<" } else { "≥" }
@@ -99,6 +103,7 @@ test "in any game, a perch shows what each bird is really offered, or says that 
 ) {
   var player = Player.new(seed), rng = random.new(seed)
   for _ in 0..3 { player.play_season(edit rng) }
+  player.maybe_tie_ribbons(edit rng)
   screen = player.press("a{"\t".repeat(perch + 1)}{Int(hour) + 1}")
   scene = Scene { layout: player.app.game.layout, blooms: player.app.game.blooms(), hour }
   for turn, bird in Bird.all {
