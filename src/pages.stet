@@ -35,14 +35,9 @@ pub fn help(game: Game, edit page: Sheet) {
         """,
     ),
     (
-      "Pollen",
-      """
-        A bird carries pollen from one flower to its next, and sets a seed.
-        """,
-    ),
-    (
       "Birds",
       """
+        A bird carries pollen from one flower to its next, and sets a seed.
         Ember can't reach into long flowers, and Needle skips short ones.
         Jade likes them all. Ember picks a perch first, then Jade.
         """,
@@ -54,6 +49,7 @@ pub fn help(game: Game, edit page: Sheet) {
         repays the chasing. Each pot or feeder draws an intruder, and the
         farther from the perch, the more that costs. Nectar runs lower by
         the hour. ■■○ is a bird that gives up its patch in the evening.
+        A tip: set two parents and a feeder right beside a perch.
         """,
     ),
     (
@@ -64,10 +60,10 @@ pub fn help(game: Game, edit page: Sheet) {
         """,
     ),
     (
-      "A tip",
+      "Ribbons",
       """
-        Set two parents and a feeder right beside a perch. If Ember takes
-        it and you wanted Jade, lure him to a richer one.
+        At home, r on a perch changes its ribbon (∞), and keeps it for that
+        bird alone. The bird defends it while it pays, or flies a circuit.
         """,
     ),
     (

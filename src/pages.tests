@@ -104,6 +104,13 @@ test "the help has room to explain the keys for next door" {
   expect lines[21].ends_with("Esc goes") and lines[22].ends_with("that commission earns nothing.")
 }
 
+test "the help explains r, and what a bird does if its ribbon's perch won't pay" {
+  var player = Player.new()
+  lines = player.press("?").lines()
+  expect lines[17].starts_with(" Ribbons   At home, r on a perch changes its ribbon")
+  expect lines[18].ends_with("while it pays, or flies a circuit.")
+}
+
 test "a long violet seed that's set next door isn't the wish come true" {
   var player = Player.new()
   while not player.app.game.records.seeds.any(seed => seed.genome.kind() == genes.wish) {
