@@ -88,13 +88,22 @@ fn pollen_on(bird: Bird, done: [Round]) -> Pot? {
   stops.filter_map(stop => if stop.thing is :pot(pot) { pot } else { none }).last()
 }
 
-pub fn Flying.draw(self, layout: Garden, blooms: [Kind; pot_count], season: Int, edit page: Sheet) {
+// `start` is how a commission's garden began, and is none at home.
+pub fn Flying.draw(
+  self,
+  layout: Garden,
+  blooms: [Kind; pot_count],
+  season: Int,
+  edit page: Sheet,
+  start: Garden? = none,
+) {
   day = rounds.plan_day(layout, blooms)
   done = @so_far(day)
 
   lawn.paint_ground(edit page)
   lawn.paint_round(edit page, done[Int(@hour)])
   lawn.paint_things(edit page, layout, blooms)
+  if start is some(began) { lawn.paint_starting_cells(edit page, layout, began) }
   forecast.paint_birds(edit page, layout, blooms, day, @hour)
   sidebar.paint_seeds(edit page, blooms, rounds.crosses(done), none)
 

@@ -2,7 +2,7 @@
 import extra/tui { Color }
 import ./art
 import ./birds { Bird }
-import ./garden { Cell, Garden, pot_count }
+import ./garden { Cell, Garden, feeder_count, perch_count, pot_count }
 import ./genes { Kind }
 import ./patches
 import ./rounds { Flight, Round }
@@ -74,6 +74,25 @@ pub fn paint_things(edit page: Sheet, layout: Garden, blooms: [Kind; pot_count])
       }
     }
   }
+}
+
+// Outlines each perch and feeder in its cell in `start`, if that's now empty. The two feeders look
+// alike, so this also numbers them.
+pub fn paint_starting_cells(edit page: Sheet, layout: Garden, start: Garden) {
+  for perch in 0..perch_count {
+    paint_outline(edit page, layout, start.cell_of(:perch(perch)), "┄┬┄\n ┆{perch + 1}")
+  }
+
+  for feeder in 0..feeder_count {
+    paint_outline(edit page, layout, start.cell_of(:feeder(feeder)), " ░{feeder + 1}\n└┴┘")
+    (x, y) = corner(layout.cell_of(:feeder(feeder)))
+    page.write(x + 2, y, "{feeder + 1}", syrup)
+  }
+}
+
+fn paint_outline(edit page: Sheet, layout: Garden, cell: Cell, outline: Str) {
+  (x, y) = corner(cell)
+  if layout.thing_at(cell) is none { page.lines(x, y, outline, sheet.faint) }
 }
 
 // A place on the sheet, in braille dots. A character is two dots wide and four high.

@@ -6,6 +6,7 @@ import ./attempts { Attempt, Refusal }
 import ./commissions { Commission, Pod }
 import ./flying { Flying }
 import ./game { Game }
+import ./lawn
 import ./sheet { Sheet, faint, gold }
 import ./sidebar
 
@@ -68,13 +69,15 @@ pub fn NextDoor.draw(self, game: Game, edit page: Sheet) {
   page.heading("Commission {commission.number}", game.season)
   if game.has_seen_answer { page.write(54, 0, "Earns nothing", faint) }
   @arranging.paint_garden(edit page, attempt.layout, commission.blooms, attempt.day())
+  lawn.paint_starting_cells(edit page, attempt.layout, commission.start)
   paint_request(edit page, attempt)
   if @notice is some(notice) { sidebar.paint_notice(edit page, notice.text(commission)) }
   @arranging.paint_keys(edit page, [("s", "answer"), ("Esc", "home")])
 }
 
 pub fn NextDoor.draw_flight(self, flying: Flying, game: Game, edit page: Sheet) {
-  flying.draw(@attempt.layout, @attempt.commission.blooms, game.season, edit page)
+  commission = @attempt.commission
+  flying.draw(@attempt.layout, commission.blooms, game.season, edit page, commission.start)
   paint_request(edit page, @attempt)
 }
 

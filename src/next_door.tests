@@ -1,8 +1,11 @@
 import random
 import ./commissions { Number }
-import ./garden
+import ./garden { Cell, Thing }
 import ./plain_birds
-import ./player { Player, down, escape, first_answer, left, line_with, right, up, words_of }
+import ./player {
+  Player, columns_of, down, escape, first_answer, left, line_with, perch_for_jade, right, up,
+  words_of,
+}
 
 fn request_on(screen: Str) -> Text { words_of(screen.lines()[22]) }
 fn is_lifted(screen: Str) -> Bool { screen.contains("↕") and screen.contains("Esc put back") }
@@ -188,4 +191,81 @@ test "in any commission, the ticks and the flight agree with the plain rules" (
 
   expect landed.contains("You earned {counts.sum()} seed") == not counts.has(0)
   expect player.app.game.records.visits.is_empty() == counts.has(0)
+}
+
+// The two rows of what's drawn in a cell of the lawn.
+fn drawn_in(screen: Str, cell: Cell) -> List<Text> {
+  (x, y) = (1 + cell.column * 4, 2 + cell.row * 2)
+  screen.lines()[y..y + 2].map(line => columns_of(line, x, x + 3))
+}
+
+fn outlines_on(screen: Str) -> Int { screen.count("┄┬┄") + screen.count("└┴┘") }
+
+test "there are no ribbons next door, a perch's empty cell is marked, and home keeps its ribbon" {
+  var player = Player.new()
+  home = player.press(perch_for_jade)
+  fresh = player.press("n\t")
+  expect not fresh.contains("∞") and not fresh.contains("ribbon") and outlines_on(fresh) == 0
+  expect line_with(fresh, "Ember  ■").contains("perch 1 pays")
+    and fresh.contains("Today's seeds: 24")
+  expect player.press("r") == fresh
+
+  moved = player.press(first_answer)
+  expect drawn_in(moved, Cell { column: 10, row: 2 }) == ["┄┬┄", " ┆2"] and outlines_on(moved) == 1
+  expect player.press(" {right}{right}{up}{up} a\t") == fresh
+
+  expect player.press(escape) == home
+  expect home.contains("Perch 1  Jade's ribbon") and home.contains("Today's seeds: 26")
+}
+
+test "a starting cell is marked while its thing is carried and in flight, but never at home" {
+  var player = Player.new()
+  expect outlines_on(player.press("\t {down} n\t\t ")) == 0
+  expect outlines_on(player.press(down)) == 1
+
+  // Over a pot, the garden is shown as it stands.
+  expect outlines_on(player.press("k")) == 0
+  flight = player.press("{up} \r")
+  expect flight.contains("The birds are out") and outlines_on(flight) == 1
+  expect outlines_on(player.press("\r{escape}")) == 0 and outlines_on(player.press("\r")) == 0
+}
+
+// A cell that a thing has left is often taken by another, as those are half of the targets.
+test "in any commission, just the empty starting cells are marked, each with its thing's number" (
+  seed: Int,
+  number: Number,
+) {
+  var player = Player.new(1, number), rng = random.new(seed)
+  var attempt = Attempt.new(Commission.new(number))
+  (start, things, cells) = (attempt.commission.start, garden.fixtures(), garden.all_cells())
+  _ = player.press("n")
+  for _ in 0..8 {
+    thing = things[rng.below(5)]
+    to = if rng.below(2) == 0 {
+      start.cell_of(things[rng.below(5)])
+    } else {
+      cells[rng.below(cells.size)]
+    }
+
+    player.carry(attempt.layout.cell_of(thing), to)
+    if attempt.move(thing, to) is not none { player.press_unseen(:escape) }
+
+    screen = player.press("")
+    gone = things.filter(other => attempt.layout.thing_at(start.cell_of(other)) is none)
+    expect outlines_on(screen) == gone.size
+    for other in things {
+      (itself, outline) = pictures_of(other)
+      expect drawn_in(screen, attempt.layout.cell_of(other)) == itself
+      if gone.has(other) { expect drawn_in(screen, start.cell_of(other)) == outline }
+    }
+  }
+}
+
+// How a perch or a feeder looks next door, and how its empty starting cell does.
+fn pictures_of(thing: Thing) -> (List<Text>, List<Text>) {
+  match thing {
+    :perch(perch) => (["━┳━", " ┃{perch + 1}"], ["┄┬┄", " ┆{perch + 1}"])
+    :feeder(feeder) => ([" ▆{feeder + 1}", "╘╩╛"], [" ░{feeder + 1}", "└┴┘"])
+    :pot(_) => panic("pots don't move")
+  }
 }

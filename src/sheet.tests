@@ -4,6 +4,7 @@ import extra/tui { Key, Run }
 import ./art
 import ./birds { Bird }
 import ./commissions { Number }
+import ./garden { Cell, Garden }
 import ./player { Player, line_with }
 
 // The terminal's code for the nearest color that it has.
@@ -40,6 +41,17 @@ test "a ribbon has its bird's color, and can be seen under the cursor or away fr
   _ = player.press("{"\t".repeat(each(1..=3))}{"r".repeat(Int(bird) + 1)}{each("", "a", "\r")}")
   ribbons = player.app.draw().marks.filter(mark => mark.char == '∞')
   expect ribbons.map(mark => mark.color) == [art.plumage(bird)]
+  expect_readable(player)
+}
+
+test "a starting cell's mark can be seen, even under the cursor" {
+  var player = Player.new()
+  start = Garden.new().cell_of(each(garden.fixtures()))
+  player.press_unseen(:char('n'))
+  player.carry(start, Cell { column: 0, row: 0 })
+  if each(false, true) { player.carry(start, start) }  // This only moves the cursor.
+  screen = player.press("")
+  expect screen.contains("┄┬┄") or screen.contains("└┴┘")
   expect_readable(player)
 }
 
