@@ -9,6 +9,7 @@ pub type Refusal = pots_stay | too_many_moves(Int)
 
 pub type Attempt { pub readonly commission: Commission, pub readonly layout: Garden }
   claim is_within_moves(@layout, @commission.start, size_of(@commission.number))
+  claim garden.has_no_ribbons(@layout)
 
 pub fn Attempt.new(take commission: Commission) -> Attempt {
   Attempt { layout: commission.start, commission }

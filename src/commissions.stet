@@ -49,6 +49,7 @@ pub type Commission {
   where every pot in 0..pot_count { answer.cell_of(:pot(pot)) == start.cell_of(:pot(pot)) },
     answer.moves_from(start) <= size_of(number),
     request.all(pod => forecast(answer, blooms).has(pod))
+  claim garden.has_no_ribbons(@start) and garden.has_no_ribbons(@answer)
 
 pub fn Commission.new(number: Number) -> Commission {
   claim result.number == number

@@ -138,6 +138,7 @@ pub type Game {
 pub fn Game.new(seed: Int, first_commission: Number = 1) -> Game {
   // The wish doesn't exist yet.
   claim every plant in result.records.plants { plant.genome.kind() != genes.wish }
+  claim garden.has_no_ribbons(result.layout)
 
   var records = Records.new(), pots: [PlantId; pot_count] = [0; pot_count]
   for pot in 0..pot_count { pots[pot] = records.add_wild(garden.first_plant(pot)) }
@@ -182,6 +183,9 @@ pub fn Game.move(edit self, thing: Thing, to: Cell) {
 pub fn Game.change_ribbon(edit self, perch: Perch) {
   require not @has_flown
   proved require not @has_flown
+
+  claim garden.is_same_but_for_ribbon(old @layout, @layout, perch)
+  claim @pots == old @pots
 
   @layout.change_ribbon(perch)
 }

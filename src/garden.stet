@@ -83,6 +83,16 @@ pub type Garden {
       if a != b { @cells[a] != @cells[b] }
     }
   }
+  // Each bird has one ribbon.
+  claim every a in 0..perch_count {
+    every b in 0..perch_count {
+      if a != b and @ribbons[a] is some(bird) { @ribbons[b] != bird }
+    }
+  }
+
+pub spec fn has_no_ribbons(layout: Garden) -> Bool {
+  every perch in 0..perch_count { layout.ribbons[perch] is none }
+}
 
 fn at(column: Column, row: Row) -> Cell { Cell { column, row } }
 
@@ -143,8 +153,9 @@ pub fn Garden.moves_from(self, start: Garden) -> Int {
 }
 
 // The thing is in its new cell, whatever stood there has its old place, and the rest are as before.
+// Each perch keeps its ribbon.
 pub spec fn is_moved(before: Garden, after: Garden, thing: Thing, to: Cell) -> Bool {
-  after.cell_of(thing) == to and every other: Thing {
+  after.ribbons == before.ribbons and after.cell_of(thing) == to and every other: Thing {
     if other != thing {
       after.cell_of(other)
         == if before.cell_of(other) == to { before.cell_of(thing) } else { before.cell_of(other) }
@@ -165,8 +176,17 @@ pub fn Garden.move(edit self, thing: Thing, to: Cell) {
 
 pub fn Garden.has_ribbon_of(self, bird: Bird) -> Bool { @ribbons.has(bird) }
 
+// Nothing has moved, and the other perches have the ribbons that they had.
+pub spec fn is_same_but_for_ribbon(before: Garden, after: Garden, perch: Perch) -> Bool {
+  after.cells == before.cells and every other in 0..perch_count {
+    if other != perch { after.ribbons[other] == before.ribbons[other] }
+  }
+}
+
 // Ties the next ribbon in pecking order that isn't on another perch, or none after the last.
 pub fn Garden.change_ribbon(edit self, perch: Perch) {
+  claim is_same_but_for_ribbon(old self, self, perch)
+
   first = if @ribbons[perch] is some(bird) { Int(bird) + 1 } else { 0 }
   @ribbons[perch] = Bird.all[first..].first_where(bird => not @has_ribbon_of(bird))
 }

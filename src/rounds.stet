@@ -70,13 +70,19 @@ spec fn unguarded_near(center: Cell, all: [Source], ahead: [Flight]) -> [Source]
     .filter(source => center.steps_to(source.cell) <= 2)
 }
 
-spec fn is_free(perch: Int, ahead: [Flight]) -> Bool {
-  not any flight in ahead { flight.patch is some(patch) and patch.perch == perch }
+// No bird that's ahead has taken the perch. It has this bird's ribbon, or else neither the perch
+// nor the bird has one.
+spec fn is_free(perch: Perch, bird: Bird, layout: Garden, ahead: [Flight]) -> Bool {
+  (not any flight in ahead { flight.patch is some(patch) and patch.perch == perch })
+    and match layout.ribbons[perch] {
+      some(owner) => owner == bird
+      none => every other in 0..perch_count { layout.ribbons[other] != bird }
+    }
 }
 
 // The patch is around a free perch, and is exactly what stands unguarded there.
-spec fn is_real(patch: Patch, layout: Garden, all: [Source], ahead: [Flight]) -> Bool {
-  is_free(patch.perch, ahead)
+spec fn is_real(patch: Patch, bird: Bird, layout: Garden, all: [Source], ahead: [Flight]) -> Bool {
+  is_free(patch.perch, bird, layout, ahead)
     and patch.center == layout.cell_of(:perch(patch.perch))
     and patch.sources == unguarded_near(patch.center, all, ahead)
 }
@@ -90,9 +96,9 @@ fn patches_left(bird: Bird, layout: Garden, all: [Source], ahead: [Flight]) -> L
     }
   }
 
-  claim every patch in result { is_real(patch, layout, all, ahead) }
+  claim every patch in result { is_real(patch, bird, layout, all, ahead) }
   claim every perch in 0..perch_count {
-    if is_free(perch, ahead) {
+    if is_free(perch, bird, layout, ahead) {
       any patch in result { patch.perch == perch }
     }
   }
@@ -100,7 +106,7 @@ fn patches_left(bird: Bird, layout: Garden, all: [Source], ahead: [Flight]) -> L
   unguarded = all.filter(source => not ahead.any(flight => flight.guards(source)))
   var offered = List<Patch>()
   for perch in 0..perch_count {
-    invariant every patch in offered { is_real(patch, layout, all, ahead) }
+    invariant every patch in offered { is_real(patch, bird, layout, all, ahead) }
 
     if layout.allows(bird, perch) and not ahead.any(flight => flight.patch?.perch == perch) {
       offered.push(patches.patch_at(layout, perch, unguarded))
@@ -131,6 +137,17 @@ spec fn keep_out_of_each_others_patches(flights: [Flight]) -> Bool {
   }
 }
 
+// No bird takes a perch that has another's ribbon, and one with a ribbon takes no other perch.
+spec fn respect_ribbons(flights: [Flight], layout: Garden) -> Bool {
+  every flight in flights {
+    every perch in 0..perch_count {
+      if flight.patch is some(patch) and layout.ribbons[perch] is some(owner) {
+        (patch.perch == perch) == (flight.bird == owner)
+      }
+    }
+  }
+}
+
 // The flights of the defenders that come before this bird in the pecking order.
 spec fn ahead_of(bird: Bird, flights: [Flight]) -> [Flight] {
   flights.filter(flight => Int(flight.bird) < Int(bird) and flight.patch is not none)
@@ -148,14 +165,14 @@ spec fn is_best_choice(
 ) -> Bool {
   opaque
   if choice is some(patch)
-      and not (is_real(patch, layout, all, ahead) and repays(patch, bird, hour)) {
+      and not (is_real(patch, bird, layout, all, ahead) and repays(patch, bird, hour)) {
     return false
   }
 
   every perch: Perch {
     center = layout.cell_of(:perch(perch))
     there = gain(center, unguarded_near(center, all, ahead), bird, hour)
-    if is_free(perch, ahead) {
+    if is_free(perch, bird, layout, ahead) {
       match choice {
         some(patch) => there <= gain(patch.center, patch.sources, bird, hour)
         none => there < 0
@@ -179,6 +196,30 @@ fn pick_patch(bird: Bird, hour: Hour, layout: Garden, all: [Source], ahead: [Fli
   patches.choose(bird, hour, patches_left(bird, layout, all, ahead))
 }
 
+// A bird with a ribbon defends that perch just when what's left there pays.
+pub proof fn ribbon_is_followed(
+  layout: Garden,
+  blooms: [Kind; pot_count],
+  hour: Hour,
+  perch: Perch,
+) {
+  spec flights = plan(layout, blooms, hour).flights
+  spec center = layout.cell_of(:perch(perch))
+  claim every flight in flights {
+    left = unguarded_near(center, sources(layout, blooms), ahead_of(flight.bird, flights))
+    if layout.ribbons[perch] == flight.bird {
+      (flight.patch?.perch == perch) == (gain(center, left, flight.bird, hour) >= 0)
+    }
+  }
+
+  // No earlier bird can have taken the perch.
+  prove every flight in flights {
+    if layout.ribbons[perch] == flight.bird {
+      is_free(perch, flight.bird, layout, ahead_of(flight.bird, flights))
+    }
+  }
+}
+
 // Plans one round. The birds pick patches in pecking order, and then those that have none slip
 // along circuits of whatever is neither guarded nor already drunk.
 pub fn plan(layout: Garden, blooms: [Kind; pot_count], hour: Hour) -> Round {
@@ -190,6 +231,7 @@ pub fn plan(layout: Garden, blooms: [Kind; pot_count], hour: Hour) -> Round {
   // Every bird flies once, and its choice is judged by what really stands in the garden.
   claim every bird: Bird { result.flights.count(flight => flight.bird == bird) == 1 }
   claim all_choose_best(result.flights, hour, layout, sources(layout, blooms))
+  claim respect_ribbons(result.flights, layout)
 
   // Each stop is a real pot or feeder, so the claims below are about the flower that's there.
   claim stop_only_at(sources(layout, blooms), result.flights)
