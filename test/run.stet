@@ -41,7 +41,16 @@ fn main() {
   for season in 3..=1000 {
     terminal.add("\x1b\x1b\r\rabc\r".bytes)
     wait_for(terminal, edit screen, "Season {season}")
+
+    // Its second half is played with a ribbon.
+    if season == 500 {
+      terminal.add("\x1b\x1ba\trr".bytes)
+      wait_for(terminal, edit screen, "Jade's ribbon")
+    }
   }
+
+  terminal.add("\x1b\x1b".bytes)
+  wait_for(terminal, edit screen, "Jade's ribbon")
 
   // A flight next door ends by itself too.
   terminal.add("\x1b\x1bnsy\r".bytes)
