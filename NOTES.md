@@ -47,8 +47,8 @@
 **Ribbons**
 - Each bird has one ribbon, and a perch holds one at most. A game starts with none tied, and there
   are none next door.
-- While arranging at home, with nothing lifted, `r` on a perch changes its ribbon to Ember's, Jade's,
-  Needle's and then none, skipping any that's on another perch. Anywhere else it does nothing.
+- While arranging at home, with nothing lifted, `r` on a perch changes its ribbon to Ember's,
+  Jade's, Needle's and then none, skipping any that's on another perch. Elsewhere it does nothing.
 - A bird with a ribbon defends that perch whenever it pays, even if another would leave it more.
   Otherwise it flies a circuit.
 - A ribbon keeps the perch, and not the flowers near it. An earlier bird whose patch overlaps still
