@@ -26,3 +26,29 @@ Each does what NOTES.md says, but could let a player down. Each starts past the 
 3. **Enter alone can throw away a commission's earnings.** From "You earned 2 seeds", five Enters go
    home, fly, skip the flight, pass the warning and end the season, so holding the key is enough.
    The seeds are gone, and that commission can't be met again in that game.
+
+## 2027-01-07, a second look (8b1417f)
+**No bug was found.** This looked where the review above didn't, again in the built program:
+- 48 games of 14 seasons, each of which reached the wish, with ribbons and with commissions met by
+  hand. Some 6,000 seedlings, 800 of them from next door, were checked against their pod's parents,
+  bird and odds, and their genes came up as often as Mendel says. So were "new!", the album's count
+  and the wish's page. 2,000 crosses were followed from a tree to both of their visits in the log.
+- The terminal: signals, Ctrl-C and a closed window while arranging and in flight, Ctrl-Z with `bg`
+  and `fg`, pipes, bad options, and windows from 0 by 0 to 500 by 150. It was always put back.
+- The screens as pictures, in full color, and the garden and the blooms in 256, 16 and no colors.
+- Other answers than `y` to `s`, quitting as a flight lands, and README.md's three first tries.
+
+### For the owner to decide
+The three above are still open. These are smaller, and each starts past the welcome.
+1. **One Esc too many forgets a commission's arrangement,** without asking. Press `n`, Tab, Tab and
+   Space, carry perch 2 two cells left and two down, and press Space. The pod is ticked. Now press
+   `?`, Esc, Esc and `n`: it's back to 0 moves. NOTES.md says that going home forgets it, but Esc
+   also closes a page and puts a thing back. An arrow key does the same if its bytes arrive 60 ms
+   apart, as they might on a slow link.
+2. **With fewer colors, the garden is hard to read.** Press `e`, Space, `b`, Space, Tab, `r`, `r`,
+   `a`. In 16 colors (`TERM=xterm`), Jade's ribbon and route are bright cyan on cyan, and perch 2 is
+   bright yellow on yellow. In 256 colors, Ember's and Jade's patches are the same gray. README.md's
+   "all text can be seen in 16 colors" holds only in that no text has exactly its background's color.
+3. **Two keys don't do what the help says.** `t` does nothing while sowing, when a parent's tree
+   might guide the choice. And during a flight next door, Esc doesn't go home but skips the flight,
+   so with every pod ticked it meets the commission for good.
