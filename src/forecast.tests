@@ -1,7 +1,7 @@
 import random
 import ./game { Game }
 import ./plain_birds { Scene }
-import ./player { Player, columns_of, down, right, up, words_of }
+import ./player { Player, columns_of, down, left, perch_for_jade, right, up, words_of }
 import ./records { PlantId }
 
 fn line_for(bird: Bird, keys: Str) -> Text {
@@ -21,6 +21,39 @@ test "the forecast follows what's being carried, and the hour" {
   carry_feeder_away = "\t\t\t\t {right}{right}{right}"
   expect line_for(:ember, carry_feeder_away).contains("nectar 24 ≥ chasing 12")
   expect line_for(:ember, "{carry_feeder_away}3").contains("nectar 12 ≥ chasing 12")
+}
+
+// From a pot, this moves perch 2 seven cells left, beside perch 1.
+const perch_2_beside_1: Text = "a\t\t {left.repeat(7)} "
+
+test "a bird whose ribbon's perch has been stripped by another's patch is told whose" {
+  keys = "{perch_for_jade}{perch_2_beside_1}"
+  for hour in ["1", "2"] {
+    expect line_for(:ember, keys + hour).contains("perch 2 pays")
+    expect line_for(:jade, keys + hour).ends_with(" Ember guards what's near perch 1")
+    expect line_for(:needle, keys + hour).ends_with(" nothing to drink near a free perch")
+  }
+
+  expect line_for(:jade, keys + "3").ends_with(" perch 1 pays: nectar 22 ≥ chasing 21")
+  expect line_for(:needle, keys + "3").ends_with(" Jade guards what's near perch 2")
+  var player = Player.new()
+  expect player.press(keys).contains("Today's seeds: 22")
+}
+
+test "a bird with no ribbon is told who guards a free perch's nectar, at home or next door" {
+  place = each("", "n")
+  expect line_for(:needle, place).ends_with(" nothing to drink near a free perch")
+  expect line_for(each(Bird.jade, :needle), "{place}{perch_2_beside_1}{each("1", "2", "3")}")
+    .ends_with(" Ember guards what's near perch 2")
+}
+
+test "two birds that guard what's near a perch are both named" {
+  keys = "\t\t {left}{left} \t {right.repeat(3)}{up.repeat(4)} "
+  expect line_for(:needle, keys + each("1", "2"))
+    .ends_with(" Ember and Jade guard what's near perch 3")
+  expect line_for(:needle, keys + "3").ends_with(" perch 3 won't pay: nectar 8 < chasing 16")
+  var player = Player.new()
+  expect player.press(keys).contains("Today's seeds: 26")
 }
 
 test "routes are drawn on the lawn" {
