@@ -1,6 +1,7 @@
 import random
+import extra/tui
 import ./game { Game }
-import ./plain_birds { Scene }
+import ./plain_birds { Outing, Scene, draw_scene }
 import ./player { Player, columns_of, down, left, perch_for_jade, right, up, words_of }
 import ./records { PlantId }
 
@@ -61,6 +62,21 @@ test "routes are drawn on the lawn" {
   expect player.press("").chars.any(char => char is '⠁'..='⣿')
 }
 
+// Why no perch that's open to a bird has anything left for it.
+fn plain_reason(scene: Scene, bird: Bird, ahead: [Outing]) -> Text {
+  for offer in scene.offers(bird, ahead) {
+    drinks = scene.drinks_near(bird, offer.perch)
+    match ahead.filter(outing => outing.guarded.any(thing => drinks.has(thing))) {
+      [only] => return "{only.bird.title} guards what's near perch {offer.perch + 1}"
+      [_, _] => return "Ember and Jade guard what's near perch {offer.perch + 1}"
+      else => {}
+    }
+  }
+
+  place = if scene.layout.ribbons.has(bird) { "its ribbon's perch" } else { "a free perch" }
+  "nothing to drink near {place}"
+}
+
 // A bird's line, as the plain rules have it.
 fn plain_line(scene: Scene, bird: Bird) -> Text {
   turn = Int(bird)
@@ -85,15 +101,47 @@ fn plain_line(scene: Scene, bird: Bird) -> Text {
 
   start = "{bird.title} {marks.join("")}"
   offers = scene.offers(bird, outings[..turn]).filter(offer => offer.nectar > 0)
-  place = if scene.layout.ribbons.has(bird) { "its ribbon's perch" } else { "a free perch" }
-  best =
-    plain_birds.best_of(offers) else return "{start} circuit {route} nothing to drink near {place}"
+  best = plain_birds.best_of(offers)
+    else return "{start} circuit {route} {plain_reason(scene, bird, outings[..turn])}"
   perch = "perch {best.perch + 1}"
   if outings[turn].perch is none {
     "{start} circuit {route} {perch} won't pay: nectar {best.nectar} < chasing {best.cost}"
   } else {
     "{start} defends {route} {perch} pays: nectar {best.nectar} ≥ chasing {best.cost}"
   }
+}
+
+// The birds' lines, as they're painted.
+fn lines_for(scene: Scene) -> List<Text> {
+  var page = Sheet.new(), frame = tui.Frame.new((80, 24))
+  day = rounds.plan_day(scene.layout, scene.blooms)
+  paint_birds(edit page, scene.layout, scene.blooms, day, scene.hour)
+  page.show(edit frame)
+  frame.text().lines()[top..top + 3].map(line => words_of(line))
+}
+
+test "in any garden, a bird is said to have nothing to drink only if there's none at all" {
+  var rng = random.new(1), reasons = Set<Text>()
+  for _ in 0..2000 {
+    var scene = draw_scene(edit rng)
+    for _ in 0..rng.below(4) { scene.layout.change_ribbon(rng.below(3)) }
+    for turn, line in lines_for(scene) {
+      bird = Bird.all[turn]
+      if line.contains("nothing to drink") {
+        open = scene.offers(bird, scene.outings()[..turn])
+        expect open.all(offer => scene.drinks_near(bird, offer.perch).is_empty())
+      }
+
+      expect line == plain_line(scene, bird)
+      if not line.contains("nectar") {
+        reasons.add(plain_reason(scene, bird, scene.outings()[..turn]))
+      }
+    }
+  }
+
+  // Ember, Jade and both have guarded each perch, and there's been nothing with a ribbon or
+  // without.
+  expect reasons.size == 11
 }
 
 fn letter_of(game: Game, plant: PlantId) -> Text {

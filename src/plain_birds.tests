@@ -2,6 +2,7 @@
 //
 // It's written from NOTES.md, with its own numbers and sums. Don't have it call patches, rounds or
 // the functions of birds, or a slip there would change both versions.
+import random { Rng }
 import ./birds { Bird, Hour }
 import ./garden { Cell, Garden, Perch, Thing }
 import ./genes { Kind }
@@ -13,6 +14,20 @@ pub data Outing { bird: Bird, perch: Perch?, guarded: List<Thing>, stops: List<T
 
 // What a bird would guard from a perch, and what that would bring it and cost it.
 pub data Offer { perch: Perch, things: List<Thing>, nectar: Int, cost: Int }
+
+// Scatters everything over some of the garden's columns. The fewer those are, the more the patches
+// overlap.
+pub fn draw_scene(edit rng: Rng) -> Scene {
+  columns = 3 + rng.below(garden.width - 2)
+  first = rng.below(garden.width - columns + 1)
+  var cells = garden.all_cells().filter(cell => first <= cell.column < first + columns)
+  rng.shuffle(edit cells)
+
+  var layout = Garden.new(), blooms = [genes.Wild.scarlet.kind; 12]
+  for index, thing in garden.all_things() { layout.move(thing, cells[index]) }
+  for edit kind in blooms { kind.tube = rng.below(3) }
+  Scene { layout, blooms, hour: Hour.all[rng.below(3)] }
+}
 
 // In the order that settles a tie.
 fn pots_and_feeders() -> List<Thing> {
@@ -62,6 +77,14 @@ pub fn Scene.offers(self, bird: Bird, ahead: [Outing]) -> List<Offer> {
   }
 
   offers
+}
+
+// Lists what a bird could drink near a perch, guarded or not.
+pub fn Scene.drinks_near(self, bird: Bird, perch: Perch) -> List<Thing> {
+  pots_and_feeders().filter(thing => {
+    (columns, rows) = @apart(@layout.cell_of(:perch(perch)), thing)
+    columns <= 2 and rows <= 2 and @nectar(bird, thing) > 0
+  })
 }
 
 // The lower perch wins a tie.

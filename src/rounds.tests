@@ -1,7 +1,7 @@
-import random { Rng }
+import random
 import ./garden { Thing }
 import ./genes { Wild }
-import ./plain_birds { Offer, Outing, Scene }
+import ./plain_birds { Offer, Outing, Scene, draw_scene }
 
 const scarlet = Wild.scarlet.kind
 const white = Wild.white.kind
@@ -125,20 +125,6 @@ test "a bird defends whichever perch is beside the flowers" {
   var layout = corner_garden()
   layout.move(:perch(perch), layout.cell_of(:perch(0)))
   expect plan(layout, [scarlet; pot_count], :morning).flight_of(:ember).patch?.perch == perch
-}
-
-// Scatters everything over some of the garden's columns. The fewer those are, the more the patches
-// overlap.
-fn draw_scene(edit rng: Rng) -> Scene {
-  columns = 3 + rng.below(garden.width - 2)
-  first = rng.below(garden.width - columns + 1)
-  var cells = garden.all_cells().filter(cell => first <= cell.column < first + columns)
-  rng.shuffle(edit cells)
-
-  var layout = Garden.new(), blooms = [scarlet; pot_count]
-  for index, thing in garden.all_things() { layout.move(thing, cells[index]) }
-  for edit kind in blooms { kind.tube = rng.below(3) }
-  Scene { layout, blooms, hour: Hour.all[rng.below(3)] }
 }
 
 fn things_in(patch: Patch) -> List<Thing> { patch.sources.map(source => source.thing) }
