@@ -1,10 +1,7 @@
 # Notes
 
 ## Open questions
-- What should a bird do when its ribbon's perch doesn't pay? The ticket says that it defends that
-  perch in each round, but SPEC.md and rule 1 below say that a bird defends only while that pays.
-  Rule 1 is kept: for that round the bird flies a circuit, and its perch stays empty. It doesn't
-  take a perch with no ribbon instead, even one that would pay.
+None.
 
 ## What must always hold
 1. A bird defends a patch only while the nectar that it can drink there repays the cost of chasing
@@ -22,6 +19,8 @@
    and grows once at most.
 10. Going next door changes nothing at home but the seeds and records that I bring back.
 11. No bird takes a perch that has another's ribbon.
+12. The forecast says that there's nothing to drink near a perch only if that bird could drink
+    nothing there, guarded or not.
 
 ## Other rules
 **Flowers**
@@ -43,6 +42,9 @@
   leaves it the most, and the lower number wins a tie. A perch with a ribbon isn't free.
 - A perch's sums in the sidebar suppose that each bird has first pick, whatever the ribbons. The
   forecast has the real ones.
+- If earlier birds guard all that a bird could drink at the perches open to it, its forecast names
+  the lowest of those perches that has any, and the birds who guard some of it there. A perch that
+  an earlier bird has taken isn't open.
 
 **Ribbons**
 - Each bird has one ribbon, and a perch holds one at most. A game starts with none tied, and there
@@ -50,7 +52,7 @@
 - While arranging at home, with nothing lifted, `r` on a perch changes its ribbon to Ember's,
   Jade's, Needle's and then none, skipping any that's on another perch. Elsewhere it does nothing.
 - A bird with a ribbon defends that perch whenever it pays, even if another would leave it more.
-  Otherwise it flies a circuit.
+  Otherwise it flies a circuit and takes no other perch, and the others stay off its own.
 - A ribbon keeps the perch, and not the flowers near it. An earlier bird whose patch overlaps still
   takes those first.
 - A ribbon moves with its perch, and stays from season to season.

@@ -302,12 +302,45 @@ pub fn Round.flight_of(self, bird: Bird) -> Flight {
   @flights.first_where(flight => flight.bird == bird) else panic("every bird flies in every round")
 }
 
+fn Round.flights_before(self, bird: Bird) -> List<Flight> {
+  @flights.filter(flight => Int(flight.bird) < Int(bird))
+}
+
 // Returns the best patch that was left when it was this bird's turn, whether or not it took it.
 // A patch that has nothing for it to drink doesn't count.
 pub fn Round.best_offer(self, layout: Garden, blooms: [Kind; pot_count], bird: Bird) -> Patch? {
-  ahead = @flights.filter(flight => Int(flight.bird) < Int(bird))
-  offered = patches_left(bird, layout, sources(layout, blooms), ahead)
+  offered = patches_left(bird, layout, sources(layout, blooms), @flights_before(bird))
   patches.best_patch(bird, @hour, offered.filter(patch => patch.nectar(bird, @hour) > 0))
+}
+
+// A perch near which there's something that a bird could drink, and the earlier birds who guard any
+// of that, in pecking order.
+pub data Nectar { perch: Perch, guards: List<Bird> }
+
+// Looks at the perches that were open to a bird, lowest first, for anything that it could drink,
+// guarded or not.
+pub fn Round.first_nectar(self, layout: Garden, blooms: [Kind; pot_count], bird: Bird) -> Nectar? {
+  claim if result is none {
+    every perch in 0..perch_count {
+      if is_free(perch, bird, layout, @flights_before(bird)) {
+        every source in sources(layout, blooms) {
+          layout.cell_of(:perch(perch)).steps_to(source.cell) > 2 or not bird.can_drink(source.food)
+        }
+      }
+    }
+  }
+
+  (all, ahead) = (sources(layout, blooms), @flights_before(bird))
+  drinks = all.filter(source => bird.can_drink(source.food))
+  for open in patches_left(bird, layout, all, ahead) {
+    near = patches.patch_at(layout, open.perch, drinks).sources
+    if near.is_empty() { continue }
+
+    guards = ahead.filter(flight => near.any(source => flight.guards(source)))
+    return Nectar { perch: open.perch, guards: guards.map(flight => flight.bird) }
+  }
+
+  none
 }
 
 // Foretells the day's seeds. A bird carries the pollen of the last flower that it visited, even

@@ -92,7 +92,7 @@ test "in any game, a perch's sums are the plain rules'" (seed: Int, perch: Perch
 test "a perch doesn't promise Jade the nectar that Ember guards from the next one" {
   var player = Player.new()
   screen = player.press("\t\t b{down} ")
-  expect line_with(screen, "○○○ circuit F").ends_with("nothing to drink near a free perch")
+  expect line_with(screen, "○○○ circuit F").ends_with("Ember guards what's near perch 2")
   expect screen.contains("Jade        36 ≥ 27") and screen.contains("if each had first pick")
 }
 
