@@ -1,6 +1,6 @@
 import random
 import ./commissions { Commission, Pod }
-import ./player { Player, columns_of, down, first_answer, flower, line_with, up, words_of }
+import ./player { Player, columns_of, down, escape, first_answer, flower, line_with, up, words_of }
 import ./records { PlantId, Records }
 
 // Blue E stands in for B in Ember's patch, so the first pod is three seeds of C × E.
@@ -75,6 +75,43 @@ test "an earned pod stays apart from the same cross at home, and is gone next se
   expect next.contains("Choose which seeds")
     and next.contains("Season 2")
     and not next.contains("№")
+}
+
+fn footer_of(screen: Str) -> Text { words_of(screen.lines()[23]) }
+
+test "holding Enter doesn't throw away what a commission earned, and y does" {
+  var player = Player.new()
+  pots = player.app.game.pots
+  screen = player.press("n{first_answer}{"\r".repeat(30)}")
+  expect screen.contains("Choose which seeds") and screen.contains("Season 1")
+  expect line_with(screen, "▸").starts_with("▸ 2 №1 H")
+  expect footer_of(screen).starts_with("Throw away 2 seeds that you earned?")
+  expect not screen.contains("Nothing is sown")
+
+  expect player.press(each("y", "Y")).contains("Season 2") and player.app.game.pots == pots
+}
+
+test "the question counts the earned seeds that are unsown, and isn't asked once none is" {
+  var player = Player.with_first_earnings()
+  sown = player.press("\r\r{down}c")
+  expect sown.contains("C ↳  seed of") and not sown.contains("seed of №1")
+  expect footer_of(player.press("\r")).starts_with("Throw away 2 seeds ")
+  expect player.press("a") == sown
+
+  expect footer_of(player.press("{up}a\r")).starts_with("Throw away 1 seed ")
+  expect player.press("{escape}b\r").contains("Season 2")
+  expect player.app.game.blooms()[..2].map(kind => kind.name()) == ["medium sky", "medium sky"]
+}
+
+test "any key but y only takes the question about earned seeds away" {
+  var player = Player.with_first_earnings()
+  before = player.press("\r\r")
+  expect player.press("\r") != before
+
+  // The last two are Shift-Tab and Ctrl-A.
+  expect player.press(each("\r", escape, down, " ", "n", "q", "?", "v", "w", "\x1b[Z", "\x01"))
+    == before
+  expect player.press("y") == before
 }
 
 // The words that the list should have had for what a plant grew from, going by the records.
