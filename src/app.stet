@@ -72,7 +72,16 @@ spec fn keeps_home(before: App, after: App) -> Bool {
   }
 }
 
+// The season has ended with an earned seed unsown.
+spec fn wastes_earnings(before: Game, after: Game) -> Bool {
+  after.season != before.season and any earned: Earned {
+    before.seeds_left(:earned(earned)) is some(left) and left > 0
+  }
+}
+
 pub fn App.press(edit self, key: Key) {
+  claim if wastes_earnings(old @game, @game) { key is :char('y' | 'Y') }
+
   is_yes = key is :char('y' | 'Y')
   match @prompt.take() {
     some(:confirm_quit) => @has_quit = is_yes
@@ -186,6 +195,8 @@ pub fn App.is_animating(self) -> Bool {
 }
 
 pub fn App.tick(edit self) {
+  claim not wastes_earnings(old @game, @game)
+
   has_ended = match edit @stage {
     :flying(flying) => flying.advance(@game.day())
     :flying_next_door(trip, flying) => flying.advance(trip.attempt.day())

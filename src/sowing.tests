@@ -238,3 +238,26 @@ test "in any game, an earned pod shows its parents and odds, and its seed comes 
       == Set.of([commission.blooms[pod.first], commission.blooms[pod.second]])
   }
 }
+
+test "in any game, Enter asks about just the earned seeds that are unsown" (seed: Int, first: u8) {
+  var player = Player.new(seed, Int(first) + 1), rng = random.new(seed), earned = 0
+  for _ in 0..1 + rng.below(2) {
+    player.solve_next()
+    words = line_with(player.press("\r\r"), "You earned").words().list()
+    earned += words[2].to_int() else panic("that's the count")
+    player.press_unseen(:enter)
+  }
+
+  // A few pots are sown, sown over and taken back, from the earned pods and the first from home.
+  player.press_unseen(:enter, 2)
+  for _ in 0..8 {
+    player.press_unseen(if rng.below(3) == 0 { :up } else { :down }, rng.below(4))
+    screen = player.press("{pot_letter(rng.below(4))}")
+    unsown = earned - screen.count("seed of №")
+    if unsown == 0 { continue }
+
+    question = footer_of(player.press("\r"))
+    expect question.starts_with("Throw away {unsown.with_noun("seed", "seeds")} that you earned?")
+    expect footer_of(player.press("\r")) == footer_of(screen) and player.app.game.season == 1
+  }
+}
