@@ -21,6 +21,7 @@ None.
 11. No bird takes a perch that has another's ribbon.
 12. The forecast says that there's nothing to drink near a perch only if that bird could drink
     nothing there, guarded or not.
+13. No earned seed is thrown away at a season's end unless I've answered `y`.
 
 ## Other rules
 **Flowers**
@@ -73,7 +74,10 @@ None.
   earned next door are listed first, in the order earned, and then those whose parents have more of
   the three genes between them.
 - What's sown replaces the pot's plant when the season turns. Other plants live on, and unsown seeds
-  are thrown away. Sowing nothing takes a second Enter.
+  are thrown away.
+- While any earned seed is unsown, Enter asks first, and says how many would be thrown away. `y`
+  turns the season at once, and any other key only takes the question away. With none unsown, one
+  Enter is enough, or two if nothing is sown.
 - Wild cuttings can always be sown. They aren't seeds, and their trees name no bird.
 - The game goes on after the wish has bloomed.
 - The album, the wish and "new!" count only what blooms at home.

@@ -65,7 +65,8 @@ fn main() {
   press(terminal, edit screen, "v", "№999")
   press(terminal, edit screen, "\r\r\r", "This pod is commission 1's.")
   press(terminal, edit screen, "a{"\x1b[B".repeat(100)}", "This pod is commission 38's.")
-  press(terminal, edit screen, "\rat", "commission 1's")
+  press(terminal, edit screen, "\r", "seeds that you earned?")
+  press(terminal, edit screen, "yat", "commission 1's")
   Console.print("The last 110 keys took {Clock.monotonic() - start}.")
   terminal.add("qy".bytes)
 

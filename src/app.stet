@@ -35,7 +35,7 @@ type Overlay =
   | help
 
 // A line that shows until the next key. A question takes that key as its answer.
-type Prompt = confirm_quit | confirm_answer | no_commissions_left
+type Prompt = confirm_quit | confirm_answer | confirm_waste | no_commissions_left
 
 pub type App {
   pub readonly game: Game,
@@ -88,8 +88,14 @@ pub fn App.press(edit self, key: Key) {
     some(:confirm_answer) => if is_yes and edit @stage is :next_door(trip) {
       trip.show_answer(edit @game)
     }
+    some(:confirm_waste) => if is_yes and @stage is :sowing(_) { @turn_season() }
     some(:no_commissions_left) | none => @press_command(key)
   }
+}
+
+// A key with Ctrl or Shift, such as Shift-Tab, is no command. But it isn't `y` either.
+pub fn App.press_modified(edit self) {
+  if @prompt is some(:confirm_waste) { @prompt = none }
 }
 
 fn App.press_command(edit self, key: Key) {
@@ -152,15 +158,23 @@ fn App.press_in_stage(edit self, key: Key) {
     :next_door(_) if key is :char('s') => @prompt = :confirm_answer
     :next_door(trip) => trip.press(key)
     :flying(_) | :flying_next_door(_, _) => if key is :enter | :char(' ') | :escape { @land() }
-    :sowing(sowing) => if sowing.press(edit @game, key) {
-      first_new = @game.records.plants.size
-      @game.next_season()
-      @stage = :blooming(Blooming.new(@game, first_new))
-      if @game.wish_season == @game.season { @open(:wish_granted) }
+    :sowing(sowing) => match sowing.press(edit @game, key) {
+      :sow_on => {}
+      :ask_about_earnings => @prompt = :confirm_waste
+      :finish => @turn_season()
     }
     :blooming(_) if key is :enter | :escape => @stage = :arranging
     :blooming(blooming) => blooming.press(key)
   }
+}
+
+fn App.turn_season(edit self) {
+  proved require @stage is :sowing(_)
+
+  first_new = @game.records.plants.size
+  @game.next_season()
+  @stage = :blooming(Blooming.new(@game, first_new))
+  if @game.wish_season == @game.season { @open(:wish_granted) }
 }
 
 fn App.go_next_door(edit self) {
@@ -222,6 +236,7 @@ pub fn App.draw(self) -> Sheet {
   match @prompt {
     some(:confirm_quit) => pages.confirm_quit(edit page)
     some(:confirm_answer) => pages.confirm_answer(edit page)
+    some(:confirm_waste) => pages.confirm_waste(edit page, @game.unsown_earnings())
     some(:no_commissions_left) => sidebar.paint_notice(edit page, "No commissions are left.")
     none => {}
   }

@@ -456,6 +456,13 @@ pub fn Game.packets(self) -> List<Packet> {
 // Returns none for a cutting, as they're never used up.
 pub fn Game.seeds_left(self, packet: Packet) -> Size? { @tin.get(packet)?.size }
 
+// Counts the seeds from next door that haven't been sown.
+pub fn Game.unsown_earnings(self) -> Int {
+  claim every earned: Earned { (@seeds_left(:earned(earned)) else 0) <= result }
+
+  @tin.entry_list().sum(pod => if pod.key is :earned(_) { pod.value.size } else { 0 })
+}
+
 pub fn Game.sown_in(self, pot: Pot) -> Packet? { @sown[pot]?.packet }
 
 pub fn Game.has_sown(self) -> Bool { @sown.any(sowing => sowing is not none) }

@@ -200,3 +200,12 @@ pub fn confirm_answer(edit page: Sheet) {
     ("Other keys", "no"),
   ])
 }
+
+pub fn confirm_waste(edit page: Sheet, seeds: Int) {
+  page.write(0, sheet.rows - 1, " ".repeat(sheet.columns))
+  page.keys([
+    ("Throw away {seeds.with_noun("seed", "seeds")} that you earned?", ""),
+    ("y", "throw away"),
+    ("Other keys", "no"),
+  ])
+}

@@ -93,7 +93,7 @@ test "the album counts a neighbor's kind only once it has bloomed at home" {
   var player = Player.new()
   for _ in 0..5 { player.meet_next() }
   expect player.app.game.next_commission == 6 and player.press("w").contains("Album: 3 of 27 kinds")
-  expect player.press("{escape}\r\ra\r").contains("▝A▘ new!")
+  expect player.press("{escape}\r\ra\ry").contains("▝A▘ new!")
   expect player.press("w").contains("Album: 4 of 27 kinds")
 }
 

@@ -105,6 +105,13 @@ pub fn Player.meet_next(edit self) {
   @press_unseen(:enter, 3)
 }
 
+// Presses Enter, and agrees to throw away any earned seeds that are unsown.
+pub fn Player.finish_sowing(edit self) {
+  is_asked = @app.game.unsown_earnings() > 0
+  @press_unseen(:enter)
+  if is_asked { @press_unseen(:char('y')) }
+}
+
 // Plays a season at random, from the garden and back to it.
 pub fn Player.play_season(edit self, edit rng: Rng) {
   @play_until_bloom(edit rng)
@@ -120,7 +127,7 @@ pub fn Player.play_until_bloom(edit self, edit rng: Rng) {
     @press_unseen(:down, rng.below(4))
   }
 
-  @press_unseen(:enter)
+  @finish_sowing()
   expect @app.game.season == season + 1
   if @app.game.wish_season == season + 1 { @press_unseen(:escape) }
 }

@@ -94,7 +94,7 @@ test "in any commission, all that's written can be seen too" (seed: Int, number:
     expect_readable(player)
   }
 
-  // These go through the earnings, the sowing, a tree and the log.
+  // These go through the earnings, the sowing and its question, a tree and the log.
   player.solve_next()
   for key in [
     Key.tab,
@@ -105,6 +105,7 @@ test "in any commission, all that's written can be seen too" (seed: Int, number:
     :enter,
     :char('a'),
     :enter,
+    :char('y'),
     :char('a'),
     :char('t'),
     :down,

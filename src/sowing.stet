@@ -16,8 +16,10 @@ pub type Sowing {
 
 pub fn Sowing.new() -> Sowing { Sowing {} }
 
-// Returns true when the gardener has finished sowing.
-pub fn Sowing.press(edit self, edit game: Game, key: Key) -> Bool {
+// What a key leads to. A commission can't be met again, so its seeds aren't thrown away unasked.
+pub type Next = sow_on | ask_about_earnings | finish
+
+pub fn Sowing.press(edit self, edit game: Game, key: Key) -> Next {
   proved require game.has_flown
 
   packets = game.packets()
@@ -32,13 +34,14 @@ pub fn Sowing.press(edit self, edit game: Game, key: Key) -> Bool {
         @warning = :empty_pod
       }
     }
+    :enter if game.unsown_earnings() > 0 => return :ask_about_earnings
     // Enter also leads to this screen, so one press too many mustn't waste the day's seeds.
-    :enter if game.has_sown() or warned == :nothing_sown => return true
+    :enter if game.has_sown() or warned == :nothing_sown => return :finish
     :enter => @warning = :nothing_sown
     else => {}
   }
 
-  false
+  :sow_on
 }
 
 const list_top = 3

@@ -71,7 +71,7 @@ test "an earned pod stays apart from the same cross at home, and is gone next se
   expect rows.filter(row => row.contains("H ") and row.contains("× K") and row.ends_with("Jade"))
     == ["2 №1 H short blue × K long white Jade", "2 H ✿ short blue × K══✿ long white Jade"]
 
-  next = player.press("\r\r\r\r\r")
+  next = player.press("\ry\r\r\r")
   expect next.contains("Choose which seeds")
     and next.contains("Season 2")
     and not next.contains("№")
@@ -228,7 +228,7 @@ test "in any game, an earned pod shows its parents and odds, and its seed comes 
     player.press_unseen(:down)
   }
 
-  player.press_unseen(:enter)
+  player.finish_sowing()
   records = player.app.game.records
   for pot, (commission, pod) in pods {
     origin = records.origin_of(player.app.game.pots[pot]) else panic("it grew from a seed")

@@ -20,7 +20,12 @@ pub fn show(edit app: App) {
 
 fn play(edit app: App) {
   ui.intercept_keys(event => {
-    :key(key, :plain) = event else return false
+    :key(key, mods) = event else return false
+    if mods is not :plain {
+      app.press_modified()
+      return false  // Ctrl-C, Ctrl-Z and Ctrl-L still do what they always do.
+    }
+
     app.press(key)
     if app.has_quit { ui.quit() }
     true
