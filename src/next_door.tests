@@ -106,6 +106,33 @@ test "watching the flight next door ends as skipping it does" {
   expect watcher.app.game.records == skipper.app.game.records
 }
 
+test "Esc calls off a flight next door, and the commission can still be met" {
+  var player = Player.new()
+  arranged = player.press("n{first_answer}")
+  expect request_on(arranged) == "✓ H × K by Jade 1 of 1 moves used"
+  flight = player.press("\r")
+  for _ in 0..each(0, 100) { player.app.tick() }
+  expect player.press(escape) == arranged
+  expect flight.lines()[23].contains("Esc call off the flight")
+  expect player.press("v").contains("The birds haven't flown yet.")
+
+  met = player.press("{escape}\r{each("\r", " ")}")
+  expect met.contains("Commission 1 is met") and met.contains("You earned 2 seeds.")
+  expect line_with(player.press("v"), "▸").starts_with("▸ 27 ")
+
+  at_home = player.press("{escape}\r\r")
+  expect at_home.contains("The birds are out") and not at_home.contains("Esc")
+  expect player.press(escape).contains("Choose which seeds to sow")
+}
+
+test "a flight that's called off reports nothing missing, even if the one before it did" {
+  var player = Player.new()
+  arranged = player.press("n")
+  expect player.press("\r{escape}") == arranged
+  expect player.press("\r\r").contains("Not met. Missing:")
+  expect player.press("\r{escape}") == arranged
+}
+
 test "a trip that earns nothing leaves the same flowers to bloom" (seed: Int) {
   var players = [Player.new(seed), Player.new(seed)]
   _ = players[1].press("n\r\r{escape}")
