@@ -82,6 +82,9 @@ spec fn wastes_earnings(before: Game, after: Game) -> Bool {
 pub fn App.press(edit self, key: Key) {
   claim if wastes_earnings(old @game, @game) { key is :char('y' | 'Y') }
 
+  // Esc only ever backs out, so nothing is met, earned or recorded by it.
+  claim if key is :escape { identical(@game, old @game) }
+
   is_yes = key is :char('y' | 'Y')
   match @prompt.take() {
     some(:confirm_quit) => @has_quit = is_yes

@@ -133,6 +133,26 @@ test "a flight that's called off reports nothing missing, even if the one before
   expect player.press("\r{escape}") == arranged
 }
 
+test "in any commission, Esc at any time in a flight leaves all as it was before" (
+  seed: Int,
+  number: Number,
+) {
+  var player = Player.new(seed, number), rng = random.new(seed)
+  if rng.below(2) == 0 { player.solve_next() } else { player.press_unseen(:char('n')) }
+  arranged = player.press(["", "2\t", "sy", "3a"][rng.below(4)])
+
+  // On a pot, Space brings up a notice, which mustn't come back after the flight.
+  if arranged.contains("Suits") { player.press_unseen(:char(' ')) }
+  player.press_unseen(:enter)
+  for _ in 0..rng.below(400) {
+    var later = copy player.app
+    later.tick()
+    if later.is_animating() { player.app = later }
+  }
+
+  expect player.press(escape) == arranged
+}
+
 test "a trip that earns nothing leaves the same flowers to bloom" (seed: Int) {
   var players = [Player.new(seed), Player.new(seed)]
   _ = players[1].press("n\r\r{escape}")
