@@ -97,6 +97,8 @@ None.
 - While a perch's or a feeder's starting cell is empty, it shows that thing's outline and number.
   The feeders are numbered next door, since only a feeder's own cell returns its move.
 - A flight that misses a pod records nothing, and the arrangement stays. Going home forgets it.
+- Esc calls off a flight next door, and the arrangement stays. Nothing is met, earned, recorded or
+  reported missing. Enter and Space skip to its end, as all three do at home.
 - A flight that has every pod earns those pods with all their seeds. The day's visits join the log,
   which also shows the seeds that stayed next door. The neighbor's 12 plants take the next numbers.
 - The game's number and the commission's decide the genes of those seeds, and use none of the luck

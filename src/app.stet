@@ -156,10 +156,13 @@ fn App.press_in_stage(edit self, key: Key) {
     :arranging if key is :char('n') and @arranging.carried is none => @go_next_door()
     :arranging => @arranging.press(edit @game, key)
     :next_door(trip) if key is :escape and not trip.is_carrying() => @stage = :arranging
-    :next_door(trip) if key is :enter and not trip.is_carrying() =>
+    :next_door(trip) if key is :enter and not trip.is_carrying() => {
+      trip.clear_notice()  // Or it would be back if the flight were called off.
       @stage = :flying_next_door(trip, Flying.new())
+    }
     :next_door(_) if key is :char('s') => @prompt = :confirm_answer
     :next_door(trip) => trip.press(key)
+    :flying_next_door(trip, _) if key is :escape => @stage = :next_door(trip)
     :flying(_) | :flying_next_door(_, _) => if key is :enter | :char(' ') | :escape { @land() }
     :sowing(sowing) => match sowing.press(edit @game, key) {
       :sow_on => {}

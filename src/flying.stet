@@ -1,5 +1,5 @@
-// The day's flight, acted out. The seeds are already set when it starts, so skipping it changes
-// nothing.
+// The day's flight, acted out. Skipping it changes nothing. At home the seeds are already set when
+// it starts, but next door not until it ends, so there it can be called off.
 import ./art
 import ./birds { Bird, Hour }
 import ./forecast
@@ -127,7 +127,12 @@ pub fn Flying.draw(
   page.write(0, 0, " ".repeat(sheet.columns))
   page.heading("The birds are out", season)
   forecast.paint_hours(edit page, @hour)
-  page.keys([("Enter", "skip to the seeds")])
+  var keys: List<(Str, Str)> = [("Enter", "skip to the seeds")]
+  if start is not none {
+    keys.push(("Esc", "call off the flight, and record nothing"))
+  }
+
+  page.keys(keys)
 }
 
 // The tip of the bill is just short of the pose's point, and has the color of the pollen on it.

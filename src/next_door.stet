@@ -55,6 +55,8 @@ pub fn NextDoor.after_missing(self, take pods: List<Pod>) -> NextDoor {
   NextDoor { ..self, notice: :missing(pods) }
 }
 
+pub fn NextDoor.clear_notice(edit self) { @notice = none }
+
 // The attempt as it would be after a drop. One that would be refused leaves it as it is.
 fn NextDoor.preview(self) -> Attempt {
   var attempt = copy @attempt
