@@ -1,6 +1,6 @@
 import ./garden { pot_count, pot_letter }
 import ./genes { Wild }
-import ./player { Player, down, escape, line_with, up }
+import ./player { Player, down, escape, line_with, up, words_of }
 
 // Never moves anything, keeps the three strongest plants, and sows from the top of the list. It
 // takes a cutting for any gene that those three lack, or it would soon lose one.
@@ -109,6 +109,20 @@ test "the help explains r, and what a bird does if its ribbon's perch won't pay"
   lines = player.press("?").lines()
   expect lines[17].starts_with(" Ribbons   At home, r on a perch changes its ribbon")
   expect lines[18].ends_with("while it pays, or flies a circuit.")
+}
+
+fn keys_in_help(keys: Str) -> Text {
+  var player = Player.new()
+  words_of(player.press("{keys}?").lines()[23])
+}
+
+test "the help lists t while arranging at home and in bloom" {
+  expect keys_in_help(each("", "\t", "a ", "\r\r\r\r"))
+    == "t a pot's tree v visits w album q quit Esc close"
+}
+
+test "the help leaves t out while sowing, in a flight and next door" {
+  expect keys_in_help(each("\r\r", "\r", "n", "n\r")) == "v visits w album q quit Esc close"
 }
 
 test "a long violet seed that's set next door isn't the wish come true" {
