@@ -51,6 +51,25 @@ test "no keys can break a screen" (seed: Int) {
   }
 }
 
+test "in every part of a game, the help lists just the keys that do something" {
+  var player = Player.new(), rng = random.new(1), stages = Set<Text>()
+  for _ in 0..200 {
+    player.press_unseen(if rng.below(4) == 0 { :char('n') } else { keys[rng.below(keys.size)] })
+    stages.add(player.app.stage.name)
+
+    // This points at a pot, wherever one can be pointed at.
+    var reader = copy player
+    help = reader.press("a?")
+    listed = help.lines()[23].words().list()
+    for (name, key) in [("t", "t"), ("v", "v"), ("w", "w"), ("q", "q"), ("Esc", escape)] {
+      var trier = copy reader
+      expect listed.has(name) == (trier.press(key) != help)
+    }
+  }
+
+  expect stages.size == 6
+}
+
 // These were written down before there were commissions.
 test "a game's number and keys grow the flowers that they always have" {
   var player = Player.new(1), rng = random.new(1)
