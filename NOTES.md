@@ -108,4 +108,6 @@ None.
 
 **Keys**
 - Command keys are lower case. Only the pots' letters and `y` work in either case.
+- `t` works only while arranging at home and in bloom, and the help lists it only then. The page
+  that says a commission is met counts as home.
 - `q` asks first, since a garden isn't saved. Ctrl-C ends the game at once.

@@ -135,6 +135,9 @@ fn App.visit_log(self) -> VisitLog {
   VisitLog.at_latest(records)
 }
 
+// Whether `t` shows a pot's tree in this part of the season.
+fn App.has_trees(self) -> Bool { @stage is :arranging | :blooming(_) }
+
 fn App.pointed_plant(self) -> PlantId? {
   if @overlays.last() is some(:wish_granted) { return @game.records.first_of(genes.wish) }
 
@@ -235,7 +238,7 @@ pub fn App.draw(self) -> Sheet {
     some(:wish_granted) => pages.wish_granted(@game, edit page)
     some(:commission_met(number, earned)) => pages.commission_met(@game, number, earned, edit page)
     some(:welcome) => pages.welcome(@game, edit page)
-    some(:help) => pages.help(@game, edit page)
+    some(:help) => pages.help(@game, @has_trees(), edit page)
     none => @draw_stage(edit page)
   }
 

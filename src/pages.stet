@@ -24,7 +24,7 @@ pub fn welcome(game: Game, edit page: Sheet) {
   page.keys([("Enter", "begin"), ("?", "how it works"), ("q", "quit")])
 }
 
-pub fn help(game: Game, edit page: Sheet) {
+pub fn help(game: Game, has_trees: Bool, edit page: Sheet) {
   page.heading("How it works", game.season)
   sections = [
     (
@@ -83,13 +83,9 @@ pub fn help(game: Game, edit page: Sheet) {
     row += text.lines().size + 1
   }
 
-  page.keys([
-    ("t", "a pot's tree"),
-    ("v", "visits"),
-    ("w", "album"),
-    ("q", "quit"),
-    ("Esc", "close"),
-  ])
+  var keys: List<(Str, Str)> = [("v", "visits"), ("w", "album"), ("q", "quit"), ("Esc", "close")]
+  if has_trees { keys.insert(0, ("t", "a pot's tree")) }
+  page.keys(keys)
 }
 
 // Shows the kinds of flower that have ever bloomed here, with a column for each color and a row
