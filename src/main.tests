@@ -3,7 +3,9 @@ import sockets { FakeSignals }
 import system { FakeEnv, FakeLog, FakeStdin, FakeStdout }
 import unix { FakeTerminal }
 import extra/tui
+import ./garden { Cell }
 import ./player { Player, down, words_of }
+import ./xterm
 
 with Env = FakeEnv.new(),
   Log = FakeLog.new(),
@@ -46,6 +48,10 @@ fn flowers_grown(arguments: List<Text>) -> Text { screen_after(two_seasons, argu
 // Runs the program, and returns the words on its last screen.
 fn screen_after(keys: Str, arguments: List<Text>) -> Text {
   Env.arguments = arguments
+  words_of(frame_after(keys).text())
+}
+
+fn frame_after(keys: Str) -> tui.Frame {
   start = Stdout.out.size
   Stdin.after(1s, "\r{keys}")
   Stdin.after(2s, "\x03")
@@ -55,7 +61,7 @@ fn screen_after(keys: Str, arguments: List<Text>) -> Text {
   output = Stdout.out
   leave_full_screen = "\x1b[?1049l"
   _ = screen.push(output[start..].cut_bytes(leave_full_screen).0)
-  words_of(screen.frame(0).text())
+  screen.frame(0)
 }
 
 test "--seed plays the game that has that number" {
@@ -81,4 +87,27 @@ test "--commission makes that one the first, and it's the same in every game" {
 test "--commission refuses any value but 1 to 999" {
   Env.arguments = ["--commission", each("0", "1000", "x", "-1", "", "1.5")]
   expect main() == 2 and Log.lines.any(line => line.contains("--commission"))
+}
+
+// These keys swap pots E and B, give perch 1 to Jade and point at pot A. Ember then takes perch 2.
+const two_patches = "e b \trra"
+
+test "in 16 colors, the garden and the selected rows can be read" {
+  run_as_written()
+  Env.vars["TERM"] = "xterm"
+  (keys, mark) = each(("", "◂"), ("\r\r", "▸"), ("t", "▸"), ("\r\rv", "▸"))
+  screen = frame_after("{two_patches}{keys}")
+  expect screen.text().contains(mark)
+  expect xterm.hard_to_read(screen) == ""
+}
+
+test "in 256 colors, Ember's patch, Jade's and the grass all look different" {
+  run_as_written()
+  Env.vars["TERM"] = "xterm-256color"
+  rows = xterm.looks(frame_after(two_patches))
+  grounds = [(0, 4), (12, 4), (6, 4), (7, 4)].map(((column, row)) => {
+    xterm.looks_in(rows, Cell { column, row })[0].background
+  })
+
+  expect Set.of(grounds).size == 4
 }
