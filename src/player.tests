@@ -1,4 +1,5 @@
 // Plays the game through its real view, with no terminal.
+import colors { ColorSupport }
 import random { Rng }
 import extra/term_ui as ui
 import extra/tui { Key }
@@ -7,6 +8,7 @@ import ./commissions { Commission, Number }
 import ./garden { Cell, pot_count, pot_letter }
 import ./records { PlantId, Records }
 import ./view
+import ./xterm
 
 pub const up = "\x1b[A"
 pub const down = "\x1b[B"
@@ -33,6 +35,13 @@ pub fn Player.new(seed: Int = 1, first_commission: Number = 1) -> Player {
 pub fn Player.press(edit self, keys: Str) -> Text {
   @session.send_keys(keys, uses_alt: false)
   @session.render((edit provider) => with ui.View = edit provider { view.show(edit @app) }).text()
+}
+
+// Returns the screen of a terminal that has these colors.
+pub fn Player.seen_in(self, palette: ColorSupport) -> tui.Frame {
+  var frame = tui.Frame.new((80, 24))
+  @app.draw().show(edit frame)
+  xterm.show(frame, palette)
 }
 
 // Plays a first season. Ember crosses C with E, whose seeds go in A and B, and L gets a cutting.

@@ -1,37 +1,44 @@
 import colors { ColorSupport }
 import random
-import extra/tui { Key, Run }
+import extra/tui { Key }
 import ./art
 import ./birds { Bird }
 import ./commissions { Number }
 import ./garden { Cell, Garden }
-import ./player { Player, line_with }
+import ./player { Player, line_with, perch_for_jade }
+import ./xterm
 
-// The terminal's code for the nearest color that it has.
-fn nearest(color: Color, palette: ColorSupport) -> Text {
-  tui.format_runs([Run { text: "x", style: Style { color } }], palette)
+// The characters that are drawn in their background's color. A picture's pixels and the hedge's
+// leaves may blend in.
+fn invisible(screen: Frame) -> Text {
+  screen.runs()
+    .flat_map(row => row.filter(run => run.style.color == run.style.background))
+    .flat_map(run => run.text.char_list())
+    .filter(char => char is not ' ' | '█' | '▀' | '▄' | '♣' | '♠')
+    .map(char => "{char}")
+    .join("")
 }
 
-// The characters that a terminal with this palette would draw in their background's color. A
-// picture's pixels and the hedge's leaves may blend in.
-fn Sheet.invisible(self, palette: ColorSupport) -> Text {
-  Set.of(@marks)
-    .filter(mark => mark.char is not ' ' | '█' | '▀' | '▄' | '♣' | '♠')
-    .filter(mark => nearest(mark.color, palette) == nearest(mark.background, palette))
-    .map(mark => "{mark.char}")
-    .join("")
+fn expect_readable(player: Player) {
+  for palette in [ColorSupport.ansi16, :ansi256, :true_color] {
+    screen = player.seen_in(palette)
+    expect invisible(screen) == ""
+    if palette is :ansi16 { expect xterm.hard_to_read(screen) == "" }
+  }
 }
 
 test "the selected visit can be read in 16 colors" {
   var player = Player.in_bloom()
   expect line_with(player.press("atv"), "▸").starts_with("▸ 22 1 evening")
-  expect player.app.draw().invisible(:ansi16) == ""
+  expect_readable(player)
 }
 
-fn expect_readable(player: Player) {
-  page = player.app.draw()
-  for palette in [ColorSupport.ansi16, :ansi256, :true_color] {
-    expect page.invisible(palette) == ""
+test "the birds can be seen all through a flight, even over a pot" {
+  var player = Player.new()
+  _ = player.press("{each("", perch_for_jade)}\r")
+  while player.app.is_animating() {
+    expect xterm.hard_to_read(player.seen_in(:ansi16)) == ""
+    player.app.tick()
   }
 }
 
