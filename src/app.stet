@@ -1,4 +1,5 @@
 // Which screen is showing, and the keys that lead from one to another.
+import colors { ColorSupport }
 import extra/tui { Key }
 import ./arranging { Arranging }
 import ./blooming { Blooming }
@@ -229,8 +230,8 @@ pub fn App.tick(edit self) {
   if has_ended { @land() }
 }
 
-pub fn App.draw(self) -> Sheet {
-  var page = Sheet.new()
+pub fn App.draw(self, palette: ColorSupport = :true_color) -> Sheet {
+  var page = Sheet.new(palette)
   match @overlays.last() {
     some(:tree(tree)) => tree.draw(@game, edit page)
     some(:visits(log)) => log.draw(@game, edit page)

@@ -115,8 +115,8 @@ pub fn Arranging.paint_garden(
   pointed_at = layout.thing_at(@cursor)
   forecast.paint_hours(edit page, @hour)
   lawn.paint_ground(edit page)
-  if pointed_at is some(:perch(_)) { lawn.paint_reach(edit page, @cursor) }
-  lawn.paint_round(edit page, day[Int(@hour)])
+  pointed_perch = if pointed_at is some(:perch(_)) { @cursor } else { none }
+  lawn.paint_round(edit page, day[Int(@hour)], pointed_perch)
   lawn.paint_cursor(edit page, @cursor, @carried is not none)
   lawn.paint_things(edit page, layout, blooms)
   forecast.paint_birds(edit page, layout, blooms, day, @hour)

@@ -1,4 +1,5 @@
 // How flowers and birds look.
+import colors { ColorSupport }
 import extra/tui { Color }
 import ./birds { Bird }
 import ./garden { Pot }
@@ -34,11 +35,15 @@ pub table plumage(bird: Bird) -> Color {
   :needle => :rgb(232, 226, 130)
 }
 
-// The ground in a bird's patch.
-pub table turf(bird: Bird) -> Color {
-  :ember  => :rgb(62, 46, 26)
-  :jade   => :rgb(22, 66, 56)
-  :needle => :rgb(58, 62, 34)
+// The ground in a bird's patch. Of 256 colors, one gray is the nearest to all three, and the teal
+// and the olive that might stand in are too light to go behind a blue flower.
+pub table turf(bird: Bird, palette: ColorSupport) -> Color {
+  :ember  | :ansi256 => :numbered(52)  // maroon
+  :jade   | :ansi256 => :numbered(17)  // navy
+  :needle | :ansi256 => :numbered(53)  // plum
+  :ember  | _        => :rgb(62, 46, 26)
+  :jade   | _        => :rgb(22, 66, 56)
+  :needle | _        => :rgb(58, 62, 34)
 }
 
 // Pictures are rows of pixels, two to a character. A dot is see-through.

@@ -53,6 +53,10 @@ pub fn paint_cursor(edit page: Sheet, cell: Cell, is_carrying: Bool) {
   (x, y) = corner(cell)
   tint(edit page, cell, cursor_glow)
   page.write(x + 3, y + 1, if is_carrying { "↕" } else { "◂" }, sheet.gold)
+  if not page.shows_tints() {
+    page.write(x - 1, y, "▐")
+    page.write(x + 3, y, "▌")
+  }
 }
 
 pub fn paint_things(edit page: Sheet, layout: Garden, blooms: [Kind; pot_count]) {
@@ -123,21 +127,19 @@ pub fn Point.distance(self, other: Point) -> Int {
   ((@x - other.x).pow(2) + (@y - other.y).pow(2)).isqrt()
 }
 
-// Tints the cells that a patch around this perch would cover.
-pub fn paint_reach(edit page: Sheet, perch: Cell, color: Color = mown) {
+// Tints the cells that a patch around this perch would cover. Where tints don't show, each gets a
+// mark in the corner that things leave free.
+fn paint_reach(edit page: Sheet, perch: Cell, ground: Color, mark: Color) {
   for cell in garden.all_cells() {
-    if perch.steps_to(cell) <= patches.reach { tint(edit page, cell, color) }
+    if perch.steps_to(cell) > patches.reach { continue }
+    tint(edit page, cell, ground)
+    (x, y) = corner(cell)
+    if not page.shows_tints() { page.write(x + 3, y + 1, "+", mark) }
   }
 }
 
-// Tints each patch, and draws each bird's way in dots.
-pub fn paint_round(edit page: Sheet, round: Round) {
-  // Where two patches overlap, the ground is the first bird's, as the flowers are.
-  for _, flight in reverse round.flights {
-    patch = flight.patch else continue
-    paint_reach(edit page, patch.center, art.turf(flight.bird))
-  }
-
+// Draws each bird's way in dots, and tints each patch and the reach of a perch that's pointed at.
+pub fn paint_round(edit page: Sheet, round: Round, pointed_perch: Cell? = none) {
   for flight in round.flights {
     var from = base_of(flight)
     for stop in flight.stops {
@@ -150,6 +152,20 @@ pub fn paint_round(edit page: Sheet, round: Round) {
 
       from = to
     }
+  }
+
+  // These come after the dots, which would cover their marks.
+  if pointed_perch is some(perch) { paint_reach(edit page, perch, mown, sheet.faint) }
+
+  // Where two patches overlap, the ground is the first bird's, as the flowers are.
+  for _, flight in reverse round.flights {
+    patch = flight.patch else continue
+    paint_reach(
+      edit page,
+      patch.center,
+      art.turf(flight.bird, page.palette),
+      art.plumage(flight.bird),
+    )
   }
 
   for bird in Bird.all {

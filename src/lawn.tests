@@ -22,7 +22,7 @@ fn ground_of(scene: Scene, cursor: Cell, cell: Cell) -> Ground {
 }
 
 fn seen_in(palette: ColorSupport, scene: Scene, arranging: Arranging) -> List<List<Look>> {
-  var page = Sheet.new(), frame = tui.Frame.new((80, 24))
+  var page = Sheet.new(palette), frame = tui.Frame.new((80, 24))
   day = rounds.plan_day(scene.layout, scene.blooms)
   arranging.paint_garden(edit page, scene.layout, scene.blooms, day)
   page.show(edit frame)

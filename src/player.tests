@@ -34,13 +34,15 @@ pub fn Player.new(seed: Int = 1, first_commission: Number = 1) -> Player {
 // Types the keys, and returns the text on the screen.
 pub fn Player.press(edit self, keys: Str) -> Text {
   @session.send_keys(keys, uses_alt: false)
-  @session.render((edit provider) => with ui.View = edit provider { view.show(edit @app) }).text()
+  @session
+    .render((edit provider) => with ui.View = edit provider { view.show(edit @app, :true_color) })
+    .text()
 }
 
 // Returns the screen of a terminal that has these colors.
 pub fn Player.seen_in(self, palette: ColorSupport) -> tui.Frame {
   var frame = tui.Frame.new((80, 24))
-  @app.draw().show(edit frame)
+  @app.draw(palette).show(edit frame)
   xterm.show(frame, palette)
 }
 

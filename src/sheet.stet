@@ -1,5 +1,6 @@
 // An 80 by 24 sheet of characters that every screen is painted on. Unlike a tui.Frame, it lets text
 // be written over a background that was painted earlier.
+import colors { ColorSupport }
 import extra/tui { Color, Frame, Style }
 
 pub const columns = 80
@@ -9,17 +10,26 @@ pub const paper = Color.rgb(17, 23, 20)
 pub const bar = Color.rgb(34, 46, 39)
 pub const highlight = Color.rgb(62, 78, 64)
 pub const ink = Color.rgb(228, 226, 212)
-
-// Much darker, and a terminal with 16 colors would show this as the same gray as `highlight`.
 pub const faint = Color.rgb(150, 164, 150)
 pub const gold = Color.rgb(250, 208, 96)
 
 data Mark { char: Char = ' ', color: Color = ink, background: Color = paper }
 
-pub type Sheet { marks: List<Mark>, pen_column: Int = 0, pen_row: Int = 0 }
-  where marks.size == columns * rows
+// `palette` is the terminal's, which shows each color as the nearest that it has.
+pub type Sheet {
+  pub readonly palette: ColorSupport,
+  marks: List<Mark>,
+  pen_column: Int = 0,
+  pen_row: Int = 0,
+} where marks.size == columns * rows
 
-pub fn Sheet.new() -> Sheet { Sheet { marks: List.filled(columns * rows, Mark {}) } }
+pub fn Sheet.new(palette: ColorSupport = :true_color) -> Sheet {
+  Sheet { palette, marks: List.filled(columns * rows, Mark {}) }
+}
+
+// Of 16 colors, only black is dark enough to go behind every color of text. So there, only a
+// picture's pixels keep their background, and a tint that means something needs a mark as well.
+pub fn Sheet.shows_tints(self) -> Bool { @palette is not :ansi16 }
 
 fn index_of(column: Int, row: Int) -> Int? {
   if 0 <= column < columns and 0 <= row < rows { row * columns + column } else { none }
@@ -111,7 +121,13 @@ pub fn Sheet.show(self, edit frame: Frame) {
   left = (frame.columns - columns) / 2
   top = (frame.rows - rows) / 2
   for index, mark in @marks {
-    style = Style { color: mark.color, background: mark.background }
+    background = if @shows_tints() or mark.char is '▀' | '█' | '▄' {
+      mark.background
+    } else {
+      paper
+    }
+
+    style = Style { color: mark.color, background }
     frame.put(left + index % columns, top + index / columns, "{mark.char}", style)
   }
 }
