@@ -81,7 +81,9 @@ spec fn wastes_earnings(before: Game, after: Game) -> Bool {
 }
 
 pub fn App.press(edit self, key: Key) {
-  claim if wastes_earnings(old @game, @game) { key is :char('y' | 'Y') }
+  claim if wastes_earnings(old @game, @game) {
+    old @prompt == :confirm_waste and key is :char('y' | 'Y')
+  }
 
   // Esc only ever backs out, so nothing is met, earned or recorded by it.
   claim if key is :escape { identical(@game, old @game) }
@@ -99,6 +101,8 @@ pub fn App.press(edit self, key: Key) {
 
 // A key with Ctrl or Shift, such as Shift-Tab, is no command. But it isn't `y` either.
 pub fn App.press_modified(edit self) {
+  claim identical(@game, old @game)
+
   if @prompt is some(:confirm_waste) { @prompt = none }
 }
 

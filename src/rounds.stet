@@ -322,7 +322,7 @@ pub data Nectar { perch: Perch, guards: List<Bird> }
 pub fn Round.first_nectar(self, layout: Garden, blooms: [Kind; pot_count], bird: Bird) -> Nectar? {
   claim if result is none {
     every perch in 0..perch_count {
-      if is_free(perch, bird, layout, @flights_before(bird)) {
+      if is_free(perch, bird, layout, ahead_of(bird, @flights)) {
         every source in sources(layout, blooms) {
           layout.cell_of(:perch(perch)).steps_to(source.cell) > 2 or not bird.can_drink(source.food)
         }
