@@ -109,9 +109,9 @@ None.
 **Colors**
 - In 16 colors, with xterm's usual palette, every character has a contrast of at least 3 to 1 with
   its background. The pictures' pixels, the pots' rims and the hedge's leaves are exempt.
-- So there, all text is on black. Each cell of a patch has a `+` in its bird's color, and the rest of
-  the reach of a perch that's pointed at has white ones. The cursor has a bar on each side as well
-  as its `◂`, and the selected row has only its `▸`.
+- So there, all text is on black. Each cell of a patch has a `+` in its bird's color, and the rest
+  of the reach of a perch that's pointed at has white ones. The cursor has a bar on each side as
+  well as its `◂`, and the selected row has only its `▸`.
 - In 256 colors, Ember's patch is maroon, Jade's navy and Needle's plum, on gray grass.
 
 **Keys**

@@ -1,4 +1,5 @@
 # Reviews
+The owner has since decided all six points below. NOTES.md has the rules as they now stand.
 
 ## 2027-01-07, after the ribbons (29a1f5b)
 **No bug was found.** All of this was tried on the built program, on a terminal of its own:
