@@ -2,7 +2,7 @@ import codec
 import random
 import sha256
 import ./garden
-import ./player { Player, escape }
+import ./player { Player, escape, shift_tab }
 
 test "quitting takes a y, and any other key only cancels it" {
   var player = Player.new()
@@ -11,6 +11,33 @@ test "quitting takes a y, and any other key only cancels it" {
   expect not player.app.has_quit
   _ = player.press("qy")
   expect player.session.has_quit()
+}
+
+test "the birds fly on behind the question about quitting, which outlasts Shift-Tab" {
+  var player = Player.new()
+  _ = player.press("\rq")
+  while player.app.is_animating() { player.app.tick() }
+  asked = player.press("")
+  expect asked.contains("Choose which seeds to sow") and asked.contains("Quit?")
+  expect player.press(shift_tab) == asked
+  expect not player.press("a").contains("Quit?") and not player.app.game.has_sown()
+}
+
+test "a capital letter points at a pot, but is no command" {
+  var player = Player.new()
+  on_perch = player.press("\t")
+  for capital in ["N", "Q", "R", "T", "V", "W"] { expect player.press(capital) == on_perch }
+  expect player.press("E").contains("Pot E")
+  next_door = player.press("n")
+  expect player.press("S") == next_door
+}
+
+test "the cursor and the hour last from season to season, and a commission has its own" {
+  var player = Player.new()
+  home = player.press("3j\r\r\r\r{escape}")
+  expect home.starts_with(" Bred by Hummingbirds") and home.contains("Season 2")
+  expect home.contains("[evening]") and home.contains("Pot J")
+  expect player.press("n").contains("[morning]")
 }
 
 test "help opens over any screen, and holds the birds still" {

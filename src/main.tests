@@ -111,3 +111,20 @@ test "in 256 colors, Ember's patch, Jade's and the grass all look different" {
 
   expect Set.of(grounds).size == 4
 }
+
+test "in 16 colors, marks show the cursor, Ember's patch and the reach of a perch" {
+  run_as_written()
+  Env.vars["TERM"] = "xterm"
+  screen = frame_after("\t\t\t")
+  lines = screen.text().lines()
+  expect lines[14].contains("▐━┳━▌") and lines[15].contains("┃3◂")
+
+  looks = xterm.looks(screen)
+  embers = looks[19][1].color  // His name begins his line of the forecast.
+  marks = looks.flat_map(row => row.filter(look => look.char == '+')).map(look => look.color)
+  expect marks.size == 36 and marks.count(color => color == embers) == 25
+  expect marks.count(color => color == tui.Color.white) == 11
+
+  feeder = frame_after("\t\t\t\t").text()
+  expect feeder.contains("Feeder") and feeder.contains("Nectar 12, 10, 8")
+}

@@ -3,8 +3,8 @@ import ./commissions { Number }
 import ./garden { Cell, Thing }
 import ./plain_birds
 import ./player {
-  Player, columns_of, down, escape, first_answer, left, line_with, perch_for_jade, right, up,
-  words_of,
+  Player, columns_of, down, escape, first_answer, left, line_with, perch_for_jade, right, shift_tab,
+  up, words_of,
 }
 
 fn request_on(screen: Str) -> Text { words_of(screen.lines()[22]) }
@@ -66,6 +66,13 @@ test "n does nothing while something is lifted, or once the birds have flown" {
   expect player.press("n") == screen
 }
 
+test "a notice stays until the next key that the commission itself takes" {
+  var player = Player.new()
+  noticed = player.press(each("na ", "n\r\r"))
+  expect player.press(each("t", "?{escape}", "qn", "sn", shift_tab)) == noticed
+  expect player.press("1") != noticed
+}
+
 test "a neighbor's pot isn't given the tree or the origin of the one at home" {
   var player = Player.in_bloom()
   expect player.press("\ra").contains("by Ember")
@@ -88,6 +95,26 @@ test "a flight that misses a pod says so and records nothing, and the next try c
   met = player.press("\r\r")
   expect met.contains("Commission 1 is met") and met.contains("You earned 2 seeds.")
   expect line_with(met, "×") == "2 seeds H ✿ short blue × K ══✿ long white by Jade"
+}
+
+test "the page for a met commission has a row for each pod, in the order asked" {
+  var player = Player.new(1, 10)
+  _ = player.press("na\t\t {left.repeat(3)} \t\t {left.repeat(4)}{up} \t {left.repeat(3)} ")
+  met = player.press("\r\r")
+  expect met.contains("You earned 3 seeds.")
+  expect met.lines()[5..8].map(words_of) == [
+    "1 seed H ══✿ long lilac × J ═✿ medium pink by Needle",
+    "1 seed D ✿ short scarlet × I ══✿ long lilac by Jade",
+    "1 seed C ✿ short blue × L ══✿ long scarlet by Jade",
+  ]
+}
+
+test "on the page for a met commission, t opens the tree of the pot that's pointed at at home" {
+  var player = Player.new()
+  met = player.press("jn{first_answer}\r\r")
+  expect met.contains("Commission 1 is met")
+  expect player.press("t").starts_with(" Family tree of plant #10 ")
+  expect player.press(escape) == met
 }
 
 test "after a commission is met, home is as it was, and n opens the next" {
@@ -176,6 +203,15 @@ test "after the last commission, n says that none are left" {
   expect player.press("n\r\r").contains("This pod is commission 999's.")
 }
 
+test "any plain key takes away the notice that no commissions are left" {
+  var player = Player.new(1, 999)
+  player.meet_next()
+  home = player.press("\t")
+  noticed = player.press("n")
+  expect noticed != home and player.press(shift_tab) == noticed
+  expect player.press(each("t", "?{escape}", "qn")) == home
+}
+
 test "s asks first, and any key but y leaves the commission as it was" {
   var player = Player.new()
   home = player.press("")
@@ -184,6 +220,7 @@ test "s asks first, and any key but y leaves the commission as it was" {
   expect before.lines()[23].ends_with("s answer  Esc home  ? help")
   question = player.press("s")
   expect question.contains("Show an answer?") and request_on(question) == request_on(before)
+  expect player.press(shift_tab) == question
   expect player.press(each("n", "s", "\r", escape)) == before
   expect player.press("{first_answer}\r\r").contains("You earned 2 seeds.")
 }

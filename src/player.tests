@@ -15,6 +15,7 @@ pub const down = "\x1b[B"
 pub const right = "\x1b[C"
 pub const left = "\x1b[D"
 pub const escape = "\x1b"
+pub const shift_tab = "\x1b[Z"
 
 // In the starting garden, this moves perch 2 two cells left and two down.
 pub const first_answer: Text = "h\t\t {left}{left}{down}{down} "

@@ -32,6 +32,51 @@ test "the pointed pot's pods are listed first" {
   expect lines[9] == "Today's seeds: 24" and lines[10] == "5  I══✿ × J══✿  Needle"
 }
 
+// Leaves out the flowers' glyphs.
+fn without_glyphs(line: Str) -> Text { words_of(line.replace("═", "").replace("✿", "")) }
+
+test "the sidebar's pods begin the sowing's list, in the same order" {
+  keys = "e b \trr"
+  expect sidebar_after(keys)[10..].map(without_glyphs) == [
+    "2 B × H Ember",
+    "2 B × F Ember",
+    "2 C × E Jade",
+    "1 A × E Jade",
+    "1 A × G Ember",
+    "1 A × E Ember",
+    "1 B × F Jade",
+    "and 7 more pods",
+  ]
+
+  var player = Player.new()
+  sowing = player.press("{keys}\r\r")
+  expect sowing.contains("↓ 5 more")
+  expect sowing.lines()[3..10].map(line => without_glyphs(columns_of(line, 1, 53))) == [
+    "2 B short scarlet × H short blue Ember",
+    "2 B short scarlet × F short blue Ember",
+    "2 C short scarlet × E short blue Jade",
+    "1 A short scarlet × E short blue Jade",
+    "1 A short scarlet × G short blue Ember",
+    "1 A short scarlet × E short blue Ember",
+    "1 B short scarlet × F short blue Jade",
+  ]
+}
+
+test "of pods that have all three genes, those with more strong copies come first" {
+  var player = Player.new(1, 4)
+  lines = player.press("n\t").lines()[11..19]
+  expect lines.map(line => without_glyphs(columns_of(line, left, 80))) == [
+    "2 B × F Needle",
+    "2 C × E Jade",
+    "2 B × J Needle",
+    "1 F × J Needle",
+    "2 G × I Jade",
+    "2 A × C Jade",
+    "1 J × K Jade",
+    "and 8 more pods",
+  ]
+}
+
 test "in any game, the birds set the seeds that the sidebar forecast" (seed: Int) {
   var player = Player.new(seed), rng = random.new(seed)
   for _ in 0..rng.below(5) { player.play_season(edit rng) }
