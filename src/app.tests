@@ -3,6 +3,7 @@ import random
 import sha256
 import ./garden
 import ./player { Player, escape, shift_tab }
+import ./pods { pods_of_day }
 
 test "quitting takes a y, and any other key only cancels it" {
   var player = Player.new()
@@ -127,7 +128,7 @@ test "every commission has the garden, the request and the answer that it always
     all.add("{commission.blooms} {commission.request}\n")
     for layout in [commission.start, commission.answer] {
       cells = garden.all_things().map(thing => layout.cell_of(thing))
-      all.add("{cells} {commissions.forecast(layout, commission.blooms)}\n")
+      all.add("{cells} {pods_of_day(layout, commission.blooms)}\n")
     }
   }
 

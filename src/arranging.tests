@@ -2,6 +2,7 @@ import ./birds { Bird }
 import ./player {
   Player, columns_of, down, escape, left, line_with, perch_for_jade, right, up, words_of,
 }
+import ./pods { Pod }
 
 fn cell_after(keys: Str, thing: Thing) -> (Int, Int) {
   var player = Player.new()
@@ -90,7 +91,8 @@ test "a ribbon's cross is flown, sown and named in the tree, and the ribbon stay
   expect records.visits.filter(visit => visit.plant == 8).map(visit => visit.bird)
     == [:jade, :jade, :jade]
 
-  row = player.app.game.packets().find(:pod(2, 8, :jade)) else panic("there's no C × I by Jade")
+  row = player.app.game.packets().find(:pod(Pod { first: 2, second: 8, bird: :jade }))
+    else panic("there's no C × I by Jade")
   _ = player.press("\r{down.repeat(row)}l\r")
   expect player.app.game.bloom(11).name() == "medium pink"
   expect line_with(player.press("lt"), "▸").contains("bred by Jade")

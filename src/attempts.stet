@@ -1,7 +1,8 @@
 // The gardener's arrangement of a neighbor's garden, where only a few perches and feeders may move.
 import ./birds { Hour }
-import ./commissions { Commission, Pod, size_of }
+import ./commissions { Commission, size_of }
 import ./garden { Cell, Garden, Thing, is_moved, is_within_moves }
+import ./pods { Pod, pods_of_day }
 import ./rounds { Round }
 
 // `too_many_moves` has the number that would be used.
@@ -28,9 +29,8 @@ pub fn Attempt.day(self) -> List<Round> {
 }
 
 pub fn Attempt.missing(self) -> List<Pod> {
-  claim result.is_empty() == every pod in @commission.request {
-    commissions.forecast(@layout, @commission.blooms).has(pod)
-  }
+  claim result.is_empty()
+    == every pod in @commission.request { pods_of_day(@layout, @commission.blooms).has(pod) }
 
   @commission.missing(@layout)
 }

@@ -3,10 +3,9 @@
 // A commission is made backward: move a few perches and feeders at random, and ask for pods that
 // this has brought about. So it always has an answer.
 import random { Rng }
-import ./birds { Bird }
-import ./garden { Cell, Garden, Pot, pot_count, pot_letter }
+import ./garden { Cell, Garden, pot_count }
 import ./genes { Kind, Wild }
-import ./rounds { Cross }
+import ./pods { Pod, pods_of_day }
 
 pub const count = 999
 pub type Number = Int where 1 <= it <= count
@@ -16,26 +15,6 @@ pub table size_of(number: Number) -> Size {
   1..=3 => 1
   4..=9 => 2
   else  => 3
-}
-
-// One bird's crosses between two pots, in either direction. The lower pot comes first.
-pub data Pod { first: Pot, second: Pot, bird: Bird }
-
-pub fn pod_of(cross: Cross) -> Pod {
-  Pod {
-    first: min(cross.mother, cross.father),
-    second: max(cross.mother, cross.father),
-    bird: cross.bird,
-  }
-}
-
-pub fn Pod.name(self) -> Text {
-  "{pot_letter(@first)} × {pot_letter(@second)} by {@bird.title}"
-}
-
-// Lists the pod of each seed that the day would set.
-pub fn forecast(layout: Garden, blooms: [Kind; pot_count]) -> List<Pod> {
-  rounds.crosses(rounds.plan_day(layout, blooms)).map(cross => pod_of(cross))
 }
 
 pub type Commission {
@@ -48,7 +27,7 @@ pub type Commission {
   // Every commission can be met within its moves, without moving a pot.
   where every pot in 0..pot_count { answer.cell_of(:pot(pot)) == start.cell_of(:pot(pot)) },
     answer.moves_from(start) <= size_of(number),
-    request.all(pod => forecast(answer, blooms).has(pod))
+    request.all(pod => pods_of_day(answer, blooms).has(pod))
   claim garden.has_no_ribbons(@start) and garden.has_no_ribbons(@answer)
 
 pub fn Commission.new(number: Number) -> Commission {
@@ -93,8 +72,8 @@ fn draw(number: Number, edit rng: Rng) -> Commission? {
     answer.move(thing, cells[things.size + index])
   }
 
-  already = forecast(start, blooms)
-  brought_about = Set.of(forecast(answer, blooms))
+  already = pods_of_day(start, blooms)
+  brought_about = Set.of(pods_of_day(answer, blooms))
     .keys()
     .filter(pod => blooms[pod.first] != blooms[pod.second] and not already.has(pod))
   if brought_about.size < size { return none }
@@ -112,8 +91,8 @@ fn draw(number: Number, edit rng: Rng) -> Commission? {
 
 // Lists the pods that are asked for, and that this layout wouldn't give.
 pub fn Commission.missing(self, layout: Garden) -> List<Pod> {
-  pods = forecast(layout, @blooms)
-  @request.filter(pod => not pods.has(pod))
+  given = pods_of_day(layout, @blooms)
+  @request.filter(pod => not given.has(pod))
 }
 
 // This tries swaps too. They count as two moves, but are found as easily as one.

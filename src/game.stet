@@ -4,32 +4,18 @@
 import random { Rng }
 import ./attempts { Attempt }
 import ./birds { Bird, Hour }
-import ./commissions { Commission, Number, Pod }
+import ./commissions { Commission, Number }
 import ./garden { Cell, Garden, Perch, Pot, Thing, pot_count }
 import ./genes { Kind, Wild }
+import ./pods { Pod, pod_of }
 import ./records { PlantId, Records, Seed, SeedId, Visit, is_only_added_to }
 import ./rounds { Cross, Round }
 
 // A pod from next door. `parents` are the plants in its two pots there.
 pub data Earned { commission: Number, pod: Pod, parents: (PlantId, PlantId) }
 
-// What the gardener can sow from. A pod has the seeds of one bird's crosses between two pots, in
-// either direction, and the lower pot comes first. Wild cuttings never run out, so no gene can be
-// lost for good.
-pub type Packet = pod(Pot, Pot, Bird) | earned(Earned) | cutting(Wild)
-
-// Sorts the more promising packets first: those whose parents have more of the three genes between
-// them, and then more strong copies. Earned pods all tie, ahead of the rest.
-pub fn Packet.rank(self, blooms: [Kind; pot_count]) -> (Int, Int) {
-  (a, b) = match self {
-    :pod(first, second, _) => (blooms[first], blooms[second])
-    :earned(_) => return (-1, 0)
-    :cutting(wild) => (wild.kind, wild.kind)
-  }
-
-  missing = [a.red + b.red, a.blue + b.blue, a.tube + b.tube].count(copies => copies == 0)
-  (missing, -a.strength() - b.strength())
-}
+// What the gardener can sow from. Wild cuttings never run out, so no gene can be lost for good.
+pub type Packet = pod(Pod) | earned(Earned) | cutting(Wild)
 
 type Tin = Map<Packet, List<SeedId>>
 
@@ -39,7 +25,7 @@ type Sowing { packet: Packet, seed: SeedId? }
 // The seed's parents are the plants in the pod's two pots, and its bird is the pod's.
 spec fn belongs_in(seed: Seed, packet: Packet, pots: [PlantId; pot_count]) -> Bool {
   match packet {
-    :pod(first, second, bird) => is_cross_of(seed, pots[first], pots[second], bird)
+    :pod(pod) => is_cross_of(seed, pots[pod.first], pots[pod.second], pod.bird)
     :earned(earned) => is_cross_of(seed, earned.parents.0, earned.parents.1, earned.pod.bird)
     :cutting(_) => false
   }
@@ -190,10 +176,6 @@ pub fn Game.change_ribbon(edit self, perch: Perch) {
   @layout.change_ribbon(perch)
 }
 
-pub fn pod_of(cross: Cross) -> Packet {
-  :pod(min(cross.mother, cross.father), max(cross.mother, cross.father), cross.bird)
-}
-
 spec fn have_parents_in(seeds: [Seed], first: SeedId, pots: [PlantId; pot_count]) -> Bool {
   every id in first..seeds.size { pots.has(seeds[id].mother) and pots.has(seeds[id].father) }
 }
@@ -306,7 +288,7 @@ fn gather(edit tin: Tin, seeds: [Seed], first: SeedId, pots: [PlantId; pot_count
       bird: seed.bird,
     }
 
-    tin.get_or_insert(pod_of(cross), []).push(id)
+    tin.get_or_insert(:pod(pod_of(cross)), []).push(id)
   }
 }
 
@@ -427,8 +409,7 @@ fn bring_home(
       parents: (pots[pod.first], pots[pod.second]),
     }
 
-    ids = harvest.swap_remove(:pod(pod.first, pod.second, pod.bird))
-      else panic("the birds set the seeds that were forecast")
+    ids = harvest.swap_remove(:pod(pod)) else panic("the birds set the seeds that were forecast")
     tin.get_or_insert(:earned(earned), []).append(ids)
     all.push(earned)
   }
@@ -439,7 +420,7 @@ fn bring_home(
 // Counts the ways, out of `genes.toss_count`, in which a packet gives each kind of flower.
 pub fn Game.odds(self, packet: Packet) -> Map<Kind, Int> {
   match packet {
-    :pod(first, second, _) => genes.odds(@bloom(first), @bloom(second))
+    :pod(pod) => genes.odds(@bloom(pod.first), @bloom(pod.second))
     :earned(earned) =>
       genes.odds(@records.kind_of(earned.parents.0), @records.kind_of(earned.parents.1))
     :cutting(wild) => Map.of_pairs([(wild.kind, genes.toss_count)])
@@ -449,8 +430,11 @@ pub fn Game.odds(self, packet: Packet) -> Map<Kind, Int> {
 // Lists the pods in the order earned, then those from home with the most promising first, and then
 // the cuttings.
 pub fn Game.packets(self) -> List<Packet> {
-  pods = @tin.keys().sorted_by(packet => packet.rank(@blooms()))
-  pods + Wild.all.map(wild => Packet.cutting(wild))
+  (held, blooms) = (@tin.keys(), @blooms())
+  from_home = held.filter_map(packet => if packet is :pod(pod) { pod } else { none })
+  held.filter(packet => packet is :earned(_))
+    + from_home.sorted_by(pod => pod.rank(blooms)).map(pod => Packet.pod(pod))
+    + Wild.all.map(wild => Packet.cutting(wild))
 }
 
 // Returns none for a cutting, as they're never used up.
@@ -558,7 +542,7 @@ pub fn Game.next_season(edit self) {
     sowing = @sown[pot].take() else continue
     @pots[pot] = match sowing.packet {
       :cutting(wild) => @records.add_wild(wild)
-      :pod(_, _, _) | :earned(_) =>
+      :pod(_) | :earned(_) =>
         @records.grow(sowing.seed else panic("sowing from a pod takes a seed"))
     }
   }

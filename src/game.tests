@@ -8,7 +8,7 @@ fn after_first_cross(seed: Int = 1) -> Game {
   game
 }
 
-const scarlet_and_blue = Packet.pod(2, 4, :ember)
+const scarlet_and_blue = Packet.pod(Pod { first: 2, second: 4, bird: :ember })
 
 test "the garden starts with four of each wild plant, and none is the wish" {
   blooms = Game.new(1).blooms()
@@ -122,7 +122,7 @@ test "whatever the gardener does, the seeds are the forecast's, and none is lost
       :unsow(pot) => game.unsow(pot)
       :meet => if not game.has_flown {
         attempt = answered(game)
-        forecast = commissions.forecast(attempt.layout, attempt.commission.blooms)
+        forecast = pods.pods_of_day(attempt.layout, attempt.commission.blooms)
         gathered += forecast.count(pod => attempt.commission.request.has(pod))
         _ = meet(edit game)
       }
@@ -180,7 +180,7 @@ fn sow_well(edit game: Game) {
   kept = pots.first_items(3).map(pot => blooms[pot])
   missing = Wild.all.filter(wild => not kept.any(kind => kind.has_gene_of(wild)))
   packets = game.packets().sorted_by(packet => {
-    if packet is :pod(a, b, _) { -promise(blooms[a], blooms[b]) } else { 0 }
+    if packet is :pod(pod) { -promise(blooms[pod.first], blooms[pod.second]) } else { 0 }
   })
 
   for index, pot in pots[3..] {

@@ -3,10 +3,11 @@ import extra/tui { Key }
 import ./arranging { Arranging }
 import ./art
 import ./attempts { Attempt, Refusal }
-import ./commissions { Commission, Pod }
+import ./commissions { Commission }
 import ./flying { Flying }
 import ./game { Game }
 import ./lawn
+import ./pods { Pod }
 import ./sheet { Sheet, faint, gold }
 import ./sidebar
 

@@ -1,10 +1,11 @@
 // The column beside the garden: what the cursor is on, and the day's seeds.
 import ./art
 import ./birds { Bird, Hour }
-import ./game { Game, Packet }
+import ./game { Game }
 import ./garden { Garden, Perch, Pot, Thing, pot_count, pot_letter }
 import ./genes { Kind }
 import ./patches
+import ./pods { Pod, pod_of }
 import ./rounds { Cross }
 import ./sheet { Sheet, faint, gold }
 
@@ -119,30 +120,30 @@ pub fn paint_seeds(
   crosses: [Cross],
   pointed_at: Thing?,
 ) {
-  var counts = Map<Packet, Int>()
-  for cross in crosses { counts.increment(game.pod_of(cross)) }
-  pods = counts.entry_list()
-    .sorted_by(pod => { (not is_from(pod.key, pointed_at), pod.key.rank(blooms)) })
+  var counts = Map<Pod, Int>()
+  for cross in crosses { counts.increment(pod_of(cross)) }
+  listed = counts
+    .map((pod, seeds) => (pod, seeds))
+    .sorted_by(((pod, _)) => (not is_from(pod, pointed_at), pod.rank(blooms)))
 
   page.write(left, seeds_top, "Today's seeds: {crosses.size}", gold)
-  shown = if pods.size > seed_rows { seed_rows - 1 } else { pods.size }
-  for index, pod in pods[..shown] {
+  shown = if listed.size > seed_rows { seed_rows - 1 } else { listed.size }
+  for index, (pod, seeds) in listed[..shown] {
     row = seeds_top + 1 + index
-    if is_from(pod.key, pointed_at) { page.fill(left - 1, row, sheet.columns, 1, sheet.bar) }
-    :pod(first, second, bird) = pod.key else continue
-    page.write(left, row, "{pod.value}  {pot_letter(first)}")
-    page.add(art.glyph(blooms[first]), art.petal(blooms[first]))
+    if is_from(pod, pointed_at) { page.fill(left - 1, row, sheet.columns, 1, sheet.bar) }
+    page.write(left, row, "{seeds}  {pot_letter(pod.first)}")
+    page.add(art.glyph(blooms[pod.first]), art.petal(blooms[pod.first]))
     page.add(" × ", faint)
-    page.add("{pot_letter(second)}")
-    page.add(art.glyph(blooms[second]), art.petal(blooms[second]))
-    page.add("  {bird.title}", art.plumage(bird))
+    page.add("{pot_letter(pod.second)}")
+    page.add(art.glyph(blooms[pod.second]), art.petal(blooms[pod.second]))
+    page.add("  {pod.bird.title}", art.plumage(pod.bird))
   }
 
-  if shown < pods.size {
-    page.write(left, seeds_top + seed_rows, "and {pods.size - shown} more pods", faint)
+  if shown < listed.size {
+    page.write(left, seeds_top + seed_rows, "and {listed.size - shown} more pods", faint)
   }
 }
 
-fn is_from(packet: Packet, thing: Thing?) -> Bool {
-  packet is :pod(first, second, _) and thing is some(:pot(pot)) and (pot == first or pot == second)
+fn is_from(pod: Pod, thing: Thing?) -> Bool {
+  thing is some(:pot(pot)) and (pot == pod.first or pot == pod.second)
 }

@@ -4,6 +4,7 @@ import ./art
 import ./game { Earned, Game, Packet }
 import ./garden { Pot, pot_count, pot_letter }
 import ./genes { Kind }
+import ./pods { Pod }
 import ./sheet { Sheet, faint, gold }
 
 type Warning = empty_pod | nothing_sown
@@ -104,7 +105,7 @@ fn paint_packet(edit page: Sheet, row: Int, game: Game, packet: Packet, is_selec
   }
 
   match packet {
-    :pod(first, second, bird) => {
+    :pod(Pod { first, second, bird }) => {
       page.write(4, row, "{pot_letter(first)}")
       art.add_flower(edit page, game.bloom(first))
       page.write(24, row, "×", faint)
@@ -139,7 +140,7 @@ fn paint_pot(edit page: Sheet, row: Int, game: Game, pot: Pot) {
       page.fill(pots_left, row, sheet.columns, 1, sheet.bar)
       page.add(" ↳  ", gold)
       match packet {
-        :pod(first, second, _) => page.add("seed of {pot_letter(first)} × {pot_letter(second)}")
+        :pod(pod) => page.add("seed of {pot_letter(pod.first)} × {pot_letter(pod.second)}")
         :earned(Earned { commission, pod, .. }) =>
           page.add("seed of №{commission} {pot_letter(pod.first)} × {pot_letter(pod.second)}")
         :cutting(wild) => page.add("wild {wild.kind.name()}")

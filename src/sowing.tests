@@ -1,5 +1,5 @@
 import random
-import ./commissions { Commission, Pod }
+import ./commissions { Commission }
 import ./player { Player, columns_of, down, escape, first_answer, flower, line_with, up, words_of }
 import ./records { PlantId, Records }
 
@@ -193,7 +193,7 @@ test "in any game, pods with more of the genes come first, and each shows its od
   player.press_unseen(:enter, 2)
   blooms = player.app.game.blooms()
   for packet in player.app.game.packets() {
-    if packet is :pod(first, second, _) {
+    if packet is :pod(Pod { first, second, .. }) {
       gene_counts.push(genes_between(blooms[first], blooms[second]))
       expect_odds(player.press(""), genes.odds(blooms[first], blooms[second]))
     }
