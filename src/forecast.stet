@@ -4,7 +4,7 @@ import ./birds { Bird, Hour, Source }
 import ./garden { Garden, pot_count }
 import ./genes { Kind }
 import ./patches { Patch }
-import ./rounds { Flight, Nectar, Round }
+import ./rounds { Flight, PerchGuards, Round }
 import ./sheet { Sheet, faint, gold }
 
 // The birds' lines are below the garden.
@@ -42,8 +42,8 @@ pub fn paint_birds(
       paint_sums(edit page, patch, bird, hour)
     } else if round.best_offer(layout, blooms, bird) is some(patch) {
       paint_sums(edit page, patch, bird, hour)
-    } else if round.first_nectar(layout, blooms, bird) is some(nectar) {
-      paint_guards(edit page, nectar)
+    } else if round.first_perch_with_nectar(layout, blooms, bird) is some(guarded) {
+      paint_guards(edit page, guarded)
     } else if layout.has_ribbon_of(bird) {
       page.add("nothing to drink near its ribbon's perch", faint)
     } else {
@@ -79,8 +79,8 @@ fn paint_sums(edit page: Sheet, patch: Patch, bird: Bird, hour: Hour) {
 }
 
 // This is for a bird that has no offer, so all of the nectar is guarded.
-fn paint_guards(edit page: Sheet, nectar: Nectar) {
-  names = nectar.guards.map(bird => bird.title).join(" and ")
-  verb = if nectar.guards.size == 1 { "guards" } else { "guard" }
-  page.add("{names} {verb} what's near perch {nectar.perch + 1}", faint)
+fn paint_guards(edit page: Sheet, guarded: PerchGuards) {
+  names = guarded.guards.map(bird => bird.title).join(" and ")
+  verb = if guarded.guards.size == 1 { "guards" } else { "guard" }
+  page.add("{names} {verb} what's near perch {guarded.perch + 1}", faint)
 }

@@ -19,8 +19,8 @@ pub type Packet = pod(Pod) | earned(Earned) | cutting(Wild)
 
 type Tin = Map<Packet, List<SeedId>>
 
-// `seed` is none for a cutting.
-type Sowing { packet: Packet, seed: SeedId? }
+// What has been sown in a pot, and comes up next season. `seed` is none for a cutting.
+type Planting { packet: Packet, seed: SeedId? }
 
 // The seed's parents are the plants in the pod's two pots, and its bird is the pod's.
 spec fn belongs_in(seed: Seed, packet: Packet, pots: [PlantId; pot_count]) -> Bool {
@@ -50,17 +50,17 @@ spec fn all_can_grow(tin: Tin, records: Records, pots: [PlantId; pot_count]) -> 
   }
 }
 
-spec fn is_sound(sowing: Sowing, records: Records, pots: [PlantId; pot_count]) -> Bool {
-  match sowing.seed {
-    some(id) => can_grow(id, sowing.packet, records, pots)
-    none => sowing.packet is :cutting(_)
+spec fn is_sound(planting: Planting, records: Records, pots: [PlantId; pot_count]) -> Bool {
+  match planting.seed {
+    some(id) => can_grow(id, planting.packet, records, pots)
+    none => planting.packet is :cutting(_)
   }
 }
 
 spec fn copies_in(tin: Tin, id: SeedId) -> Int { tin.values().sum(ids => ids.count_of(id)) }
 
-spec fn copies_held(tin: Tin, sown: [Sowing?], id: SeedId) -> Int {
-  copies_in(tin, id) + sown.count(sowing => sowing?.seed == id)
+spec fn copies_held(tin: Tin, sown: [Planting?], id: SeedId) -> Int {
+  copies_in(tin, id) + sown.count(planting => planting?.seed == id)
 }
 
 pub type Game {
@@ -76,7 +76,7 @@ pub type Game {
   pub readonly has_seen_answer: Bool = false,
   // This season's seeds that haven't been sown.
   tin: Tin = Map(),
-  sown: [Sowing?; pot_count] = [none; pot_count],
+  sown: [Planting?; pot_count] = [none; pot_count],
   // This is only for home. Each commission gets its own from the game's number, `seed`.
   rng: Rng,
   seed: Int,
@@ -102,7 +102,7 @@ pub type Game {
   // Each seed that the gardener holds, in the tin or in a pot, is what its pod says and can grow.
   claim all_can_grow(@tin, @records, @pots)
   claim every pot in 0..pot_count {
-    if @sown[pot] is some(sowing) { is_sound(sowing, @records, @pots) }
+    if @sown[pot] is some(planting) { is_sound(planting, @records, @pots) }
   }
   // No seed is in two places.
   claim every id: SeedId { copies_held(@tin, @sown, id) <= 1 }
@@ -112,7 +112,8 @@ pub type Game {
   }
   // Until the birds fly at home, the only seeds are those from next door, and none is sown.
   claim if not @has_flown {
-    (every packet, _ in @tin { packet is :earned(_) }) and every sowing in @sown { sowing is none }
+    (every packet, _ in @tin { packet is :earned(_) })
+      and every planting in @sown { planting is none }
   }
   // An answer that was seen isn't forgotten until its commission is met.
   claim every method {
@@ -449,7 +450,7 @@ pub fn Game.unsown_earnings(self) -> Int {
 
 pub fn Game.sown_in(self, pot: Pot) -> Packet? { @sown[pot]?.packet }
 
-pub fn Game.has_sown(self) -> Bool { @sown.any(sowing => sowing is not none) }
+pub fn Game.has_sown(self) -> Bool { @sown.any(planting => planting is not none) }
 
 // Puts what was sown in a pot back in the tin, so that the pot keeps its plant.
 pub fn Game.unsow(edit self, pot: Pot) {
@@ -463,8 +464,8 @@ pub fn Game.unsow(edit self, pot: Pot) {
 
   claim @layout == old @layout and @pots == old @pots and identical(@records, old @records)
 
-  if @sown[pot].take() is some(sowing) and sowing.seed is some(seed) {
-    @tin.get_or_insert(sowing.packet, []).push(seed)
+  if @sown[pot].take() is some(planting) and planting.seed is some(seed) {
+    @tin.get_or_insert(planting.packet, []).push(seed)
   }
 }
 
@@ -491,7 +492,7 @@ pub fn Game.sow(edit self, pot: Pot, packet: Packet) -> Bool {
   }
 
   @unsow(pot)
-  @sown[pot] = Sowing { packet, seed }
+  @sown[pot] = Planting { packet, seed }
   true
 }
 
@@ -539,11 +540,11 @@ pub fn Game.next_season(edit self) {
       if @sown[later] is some(waiting) { is_sound(waiting, @records, (old self).pots) }
     }
 
-    sowing = @sown[pot].take() else continue
-    @pots[pot] = match sowing.packet {
+    planting = @sown[pot].take() else continue
+    @pots[pot] = match planting.packet {
       :cutting(wild) => @records.add_wild(wild)
       :pod(_) | :earned(_) =>
-        @records.grow(sowing.seed else panic("sowing from a pod takes a seed"))
+        @records.grow(planting.seed else panic("sowing from a pod takes a seed"))
     }
   }
 

@@ -141,7 +141,7 @@ test "whatever the gardener does, the seeds are the forecast's, and none is lost
       }
     }
 
-    held = game.tin.values().flat_map(ids => ids) + game.sown.filter_map(sowing => sowing?.seed)
+    held = game.tin.values().flat_map(ids => ids) + game.sown.filter_map(planting => planting?.seed)
     expect held.size == gathered and Set.of(held).size == gathered
   }
 }

@@ -315,11 +315,16 @@ pub fn Round.best_offer(self, layout: Garden, blooms: [Kind; pot_count], bird: B
 
 // A perch near which there's something that a bird could drink, and the earlier birds who guard any
 // of that, in pecking order.
-pub data Nectar { perch: Perch, guards: List<Bird> }
+pub data PerchGuards { perch: Perch, guards: List<Bird> }
 
 // Looks at the perches that were open to a bird, lowest first, for anything that it could drink,
 // guarded or not.
-pub fn Round.first_nectar(self, layout: Garden, blooms: [Kind; pot_count], bird: Bird) -> Nectar? {
+pub fn Round.first_perch_with_nectar(
+  self,
+  layout: Garden,
+  blooms: [Kind; pot_count],
+  bird: Bird,
+) -> PerchGuards? {
   claim if result is none {
     every perch in 0..perch_count {
       if is_free(perch, bird, layout, ahead_of(bird, @flights)) {
@@ -337,7 +342,7 @@ pub fn Round.first_nectar(self, layout: Garden, blooms: [Kind; pot_count], bird:
     if near.is_empty() { continue }
 
     guards = ahead.filter(flight => near.any(source => flight.guards(source)))
-    return Nectar { perch: open.perch, guards: guards.map(flight => flight.bird) }
+    return PerchGuards { perch: open.perch, guards: guards.map(flight => flight.bird) }
   }
 
   none
