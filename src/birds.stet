@@ -1,13 +1,11 @@
 // The hummingbirds, and what each gets from a flower or a feeder as the day wears on.
-import ./garden { Cell, Thing }
 import ./genes { Length }
 
-// In pecking order. `effort` is the nectar that a bird burns on each step of a chase, and `roost`
-// is where it comes in through the hedge.
-pub table Bird | title: Str | effort: Int | roost: Cell {
-  ember        | "Ember"    | 2           | Cell { column: 0, row: 0 }
-  jade         | "Jade"     | 3           | Cell { column: 12, row: 0 }
-  needle       | "Needle"   | 4           | Cell { column: 6, row: 7 }
+// In pecking order. `effort` is the nectar that a bird burns on each step of a chase.
+pub table Bird | title: Str | effort: Int {
+  ember        | "Ember"    | 2
+  jade         | "Jade"     | 3
+  needle       | "Needle"   | 4
 }
 
 // A day has three rounds, and there's less to drink in each.
@@ -18,9 +16,6 @@ pub table Hour | from_bloom: Int | from_feeder: Int {
 }
 
 pub type Food = bloom(Length) | syrup
-
-// Something in the garden that holds nectar.
-pub data Source { thing: Thing, cell: Cell, food: Food }
 
 // Ember's bill is too short for a long tube, and Needle's is too long for a short one.
 table fits(bird: Bird, food: Food) -> Bool {

@@ -1,7 +1,7 @@
 // Says in words what each bird will do in a round, and why.
 import ./art
-import ./birds { Bird, Hour, Source }
-import ./garden { Garden, pot_count }
+import ./birds { Bird, Hour }
+import ./garden { Garden, Source, pot_count }
 import ./genes { Kind }
 import ./patches { Patch }
 import ./rounds { Flight, PerchGuards, Round }

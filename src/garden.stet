@@ -1,5 +1,5 @@
 // Where the pots, perches and feeders stand, and whose ribbon is on each perch.
-import ./birds { Bird }
+import ./birds { Bird, Food }
 import ./genes { Wild }
 
 pub const width = 13
@@ -16,6 +16,16 @@ pub type Pot = Int where 0 <= it < pot_count
 pub type Perch = Int where 0 <= it < perch_count
 pub type Feeder = Int where 0 <= it < feeder_count
 pub type Thing = pot(Pot) | perch(Perch) | feeder(Feeder)
+
+// Something in the garden that holds nectar.
+pub data Source { thing: Thing, cell: Cell, food: Food }
+
+// Where a bird comes in through the hedge.
+pub table roost_of(bird: Bird) -> Cell {
+  :ember  => Cell { column: 0, row: 0 }
+  :jade   => Cell { column: 12, row: 0 }
+  :needle => Cell { column: 6, row: 7 }
+}
 
 const thing_count = pot_count + perch_count + feeder_count
 type Slot = Int where 0 <= it < thing_count

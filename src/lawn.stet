@@ -110,8 +110,9 @@ pub fn point_at(cell: Cell) -> Point {
 
 // The gap in the hedge beside a bird's roost.
 pub fn gap_of(bird: Bird) -> Point {
-  inside = point_at(bird.roost)
-  Point { ..inside, y: inside.y + if bird.roost.row == 0 { -4 } else { 8 } }
+  roost = garden.roost_of(bird)
+  inside = point_at(roost)
+  Point { ..inside, y: inside.y + if roost.row == 0 { -4 } else { 8 } }
 }
 
 // Where a flight begins and ends.

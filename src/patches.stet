@@ -3,8 +3,8 @@
 // A patch is whatever stands near a perch. Its owner has to chase off the other two birds, a step
 // each, and a stranger from every pot and feeder, as many steps as that is from the perch. So a
 // tight, rich patch pays, and a sprawling one doesn't.
-import ./birds { Bird, Hour, Source }
-import ./garden { Cell, Garden, Perch }
+import ./birds { Bird, Hour }
+import ./garden { Cell, Garden, Perch, Source }
 
 // How many steps from its perch a patch extends.
 pub const reach = 2

@@ -1,6 +1,6 @@
 // Where each bird goes in a day. There's no chance in it, so the screen can show it beforehand.
-import ./birds { Bird, Hour, Source }
-import ./garden { Cell, Garden, Perch, Pot, feeder_count, perch_count, pot_count }
+import ./birds { Bird, Hour }
+import ./garden { Cell, Garden, Perch, Pot, Source, feeder_count, perch_count, pot_count }
 import ./genes { Kind }
 import ./patches { Patch, gain, repays }
 
@@ -284,7 +284,7 @@ pub fn plan(layout: Garden, blooms: [Kind; pot_count], hour: Hour) -> Round {
     flights.push(Flight {
       bird,
       patch: none,
-      stops: tour(bird, bird.roost, neglected, circuit_length),
+      stops: tour(bird, garden.roost_of(bird), neglected, circuit_length),
     })
   }
 
