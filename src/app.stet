@@ -5,7 +5,7 @@ import ./arranging { Arranging }
 import ./blooming { Blooming }
 import ./commissions { Commission, Number }
 import ./flying { Flying }
-import ./game { Earned, Game, is_home_untouched }
+import ./game { Game, is_home_untouched }
 import ./genes
 import ./next_door { NextDoor }
 import ./pages
@@ -13,6 +13,7 @@ import ./records { PlantId }
 import ./sheet { Sheet }
 import ./sidebar
 import ./sowing { Sowing }
+import ./tin { Earned }
 import ./tree { Tree }
 import ./visit_log { VisitLog }
 

@@ -3,52 +3,20 @@
 // While arranging, the gardener may also earn seeds by meeting commissions next door.
 import random { Rng }
 import ./attempts { Attempt }
-import ./birds { Bird, Hour }
-import ./commissions { Commission, Number }
+import ./birds { Hour }
+import ./commissions { Number }
 import ./garden { Cell, Garden, Perch, Pot, Thing, pot_count }
 import ./genes { Kind, Wild }
-import ./pods { Pod, pod_of }
-import ./records { PlantId, Records, Seed, SeedId, Visit, is_only_added_to }
-import ./rounds { Cross, Round }
-
-// A pod from next door. `parents` are the plants in its two pots there.
-pub data Earned { commission: Number, pod: Pod, parents: (PlantId, PlantId) }
-
-// What the gardener can sow from. Wild cuttings never run out, so no gene can be lost for good.
-pub type Packet = pod(Pod) | earned(Earned) | cutting(Wild)
-
-type Tin = Map<Packet, List<SeedId>>
+import ./pods { Pod }
+import ./recording { is_planned, record_day }
+import ./records { PlantId, Records, SeedId, is_only_added_to }
+import ./rounds { Round }
+import ./tin {
+  Earned, Packet, Tin, all_can_grow, belongs_in, bring_home, can_grow, copies_in, gather,
+}
 
 // What has been sown in a pot, and comes up next season. `seed` is none for a cutting.
 type Planting { packet: Packet, seed: SeedId? }
-
-// The seed's parents are the plants in the pod's two pots, and its bird is the pod's.
-spec fn belongs_in(seed: Seed, packet: Packet, pots: [PlantId; pot_count]) -> Bool {
-  match packet {
-    :pod(pod) => is_cross_of(seed, pots[pod.first], pots[pod.second], pod.bird)
-    :earned(earned) => is_cross_of(seed, earned.parents.0, earned.parents.1, earned.pod.bird)
-    :cutting(_) => false
-  }
-}
-
-spec fn is_cross_of(seed: Seed, one: PlantId, other: PlantId, bird: Bird) -> Bool {
-  seed.bird == bird
-    and ((seed.mother == one and seed.father == other)
-      or (seed.mother == other and seed.father == one))
-}
-
-// The seed is one of this pod's, and hasn't grown yet.
-spec fn can_grow(id: SeedId, packet: Packet, records: Records, pots: [PlantId; pot_count]) -> Bool {
-  id < records.seeds.size
-    and belongs_in(records.seeds[id], packet, pots)
-    and every plant in records.plants { plant.seed != id }
-}
-
-spec fn all_can_grow(tin: Tin, records: Records, pots: [PlantId; pot_count]) -> Bool {
-  every packet, ids in tin {
-    every id in ids { can_grow(id, packet, records, pots) }
-  }
-}
 
 spec fn is_sound(planting: Planting, records: Records, pots: [PlantId; pot_count]) -> Bool {
   match planting.seed {
@@ -56,8 +24,6 @@ spec fn is_sound(planting: Planting, records: Records, pots: [PlantId; pot_count
     none => planting.packet is :cutting(_)
   }
 }
-
-spec fn copies_in(tin: Tin, id: SeedId) -> Int { tin.values().sum(ids => ids.count_of(id)) }
 
 spec fn copies_held(tin: Tin, sown: [Planting?], id: SeedId) -> Int {
   copies_in(tin, id) + sown.count(planting => planting?.seed == id)
@@ -177,39 +143,6 @@ pub fn Game.change_ribbon(edit self, perch: Perch) {
   @layout.change_ribbon(perch)
 }
 
-spec fn have_parents_in(seeds: [Seed], first: SeedId, pots: [PlantId; pot_count]) -> Bool {
-  every id in first..seeds.size { pots.has(seeds[id].mother) and pots.has(seeds[id].father) }
-}
-
-spec fn is_one_garden(pots: [PlantId; pot_count], records: Records) -> Bool {
-  (every plant in pots { plant < records.plants.size }) and every plant in pots {
-    records.plants[plant].commission == records.plants[pots[0]].commission
-  }
-}
-
-// This season's visits and seeds in one garden only involve the plants that are in the pots.
-spec fn stays_in_pots(
-  records: Records,
-  season: Int,
-  first_seed: SeedId,
-  pots: [PlantId; pot_count],
-) -> Bool {
-  have_parents_in(records.seeds, first_seed, pots) and every visit in records.visits {
-    is_here = records.plants[visit.plant].commission == records.plants[pots[0]].commission
-    if visit.season == season and is_here { pots.has(visit.plant) }
-  }
-}
-
-// The day has this bird stop at this plant's pot in this hour.
-spec fn is_planned(visit: Visit, day: [Round], pots: [PlantId; pot_count]) -> Bool {
-  any round in day {
-    round.hour == visit.hour and any flight in round.flights {
-      flight.bird == visit.bird
-        and any stop in flight.stops { stop.thing is :pot(pot) and pots[pot] == visit.plant }
-    }
-  }
-}
-
 // Lets the birds fly, and gathers the seeds.
 pub fn Game.fly(edit self) {
   require not @has_flown
@@ -232,71 +165,6 @@ pub fn Game.fly(edit self) {
   record_day(edit @records, @day(), @season, @pots, edit @rng)
   gather(edit @tin, @records.seeds, first_seed, @pots)
   @has_flown = true
-}
-
-fn record_day(
-  edit records: Records,
-  day: [Round],
-  season: Int,
-  pots: [PlantId; pot_count],
-  edit rng: Rng,
-) {
-  proved require is_one_garden(pots, records)
-    and stays_in_pots(records, season, records.seeds.size, pots)
-  claim records.plants == (old records).plants and is_only_added_to(old records, records)
-  claim have_parents_in(records.seeds, (old records).seeds.size, pots)
-  claim every id in (old records).visits.size..records.visits.size {
-    records.visits[id].season == season and is_planned(records.visits[id], day, pots)
-  }
-
-  for round in day {
-    for flight in round.flights {
-      for stop in flight.stops {
-        invariant stays_in_pots(records, season, (old records).seeds.size, pots)
-
-        :pot(pot) = stop.thing else continue
-        visit = Visit { season, hour: round.hour, bird: flight.bird, plant: pots[pot] }
-        records.add_visit(visit, genes.toss(edit rng))
-      }
-    }
-  }
-}
-
-// Sorts the seeds from `first` on into their pods.
-fn gather(edit tin: Tin, seeds: [Seed], first: SeedId, pots: [PlantId; pot_count]) {
-  require first <= seeds.size
-  proved require have_parents_in(seeds, first, pots)
-  claim every packet, ids in tin {
-    every id in ids {
-      ((old tin).get(packet) is some(had) and had.has(id))
-        or (first <= id < seeds.size and belongs_in(seeds[id], packet, pots))
-    }
-  }
-
-  claim every id: SeedId {
-    copies_in(tin, id) == copies_in(old tin, id) + Int(first <= id < seeds.size)
-  }
-
-  for id in first..seeds.size {
-    invariant every other: SeedId {
-      copies_in(tin, other) == copies_in(old tin, other) + Int(first <= other < id)
-    }
-
-    seed = seeds[id]
-    cross = Cross {
-      mother: pot_of(seed.mother, pots),
-      father: pot_of(seed.father, pots),
-      bird: seed.bird,
-    }
-
-    tin.get_or_insert(:pod(pod_of(cross)), []).push(id)
-  }
-}
-
-fn pot_of(plant: PlantId, pots: [PlantId; pot_count]) -> Pot {
-  proved require pots.has(plant)
-
-  pots.find(plant) else panic("the birds only visit plants that are in pots")
 }
 
 // How a flight next door ends. A commission that's met after its answer was shown earns nothing.
@@ -377,45 +245,6 @@ pub fn Game.fly_next_door(edit self, attempt: Attempt) -> Outcome {
   record_day(edit @records, attempt.day(), @season, pots, edit rng)
   gather(edit harvest, @records.seeds, first_seed, pots)
   :earned(bring_home(edit @tin, harvest, commission, pots, proof_only(@records)))
-}
-
-// Puts the pods that were asked for in the tin, and leaves the rest of the harvest.
-fn bring_home(
-  edit tin: Tin,
-  take harvest: Tin,
-  commission: Commission,
-  pots: [PlantId; pot_count],
-  records: ProofOnly<Records>,
-) -> List<Earned> {
-  proved require all_can_grow(tin, records, pots) and all_can_grow(harvest, records, pots)
-  claim all_can_grow(tin, records, pots)
-  claim every packet, _ in tin { packet is :earned(_) or (old tin).has(packet) }
-  claim every id: SeedId {
-    copies_in(old tin, id)
-      <= copies_in(tin, id)
-      <= copies_in(old tin, id) + copies_in(old harvest, id)
-  }
-
-  var all = List<Earned>()
-  for pod in commission.request {
-    invariant all_can_grow(tin, records, pots) and all_can_grow(harvest, records, pots)
-    invariant every id: SeedId {
-      copies_in(tin, id) + copies_in(harvest, id)
-        == copies_in(old tin, id) + copies_in(old harvest, id)
-    }
-
-    earned = Earned {
-      commission: commission.number,
-      pod,
-      parents: (pots[pod.first], pots[pod.second]),
-    }
-
-    ids = harvest.swap_remove(:pod(pod)) else panic("the birds set the seeds that were forecast")
-    tin.get_or_insert(:earned(earned), []).append(ids)
-    all.push(earned)
-  }
-
-  all
 }
 
 // Counts the ways, out of `genes.toss_count`, in which a packet gives each kind of flower.

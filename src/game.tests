@@ -1,4 +1,7 @@
+import ./birds { Bird }
+import ./commissions { Commission }
 import ./plain_birds
+import ./records { Visit }
 
 // The blue flower in pot E takes B's place in Ember's patch, and he comes to it from scarlet C.
 fn after_first_cross(seed: Int = 1) -> Game {

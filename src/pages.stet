@@ -1,12 +1,13 @@
 // Screens that are only for reading.
 import ./art
 import ./commissions { Number }
-import ./game { Earned, Game }
+import ./game { Game }
 import ./garden { pot_letter }
 import ./genes
 import ./patches
 import ./rounds
 import ./sheet { Sheet, faint, gold }
+import ./tin { Earned }
 
 const text_left = 2
 

@@ -1,11 +1,12 @@
 // The screen on which the gardener chooses which seeds to sow, and in which pots.
 import extra/tui { Key }
 import ./art
-import ./game { Earned, Game, Packet }
+import ./game { Game }
 import ./garden { Pot, pot_count, pot_letter }
 import ./genes { Kind }
 import ./pods { Pod }
 import ./sheet { Sheet, faint, gold }
+import ./tin { Earned, Packet }
 
 type Warning = empty_pod | nothing_sown
 
