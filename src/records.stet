@@ -119,6 +119,8 @@ pub fn Records.add_visit(edit self, visit: Visit, tosses: Tosses) {
 }
 
 pub fn Records.grow(edit self, seed: SeedId) -> PlantId {
+  // The first is tested as it runs, and lets the index below go unguarded. Callers prove the
+  // others.
   require seed < @seeds.size
   proved require seed < @seeds.size
   proved require every plant in @plants { plant.seed != seed }
