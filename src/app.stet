@@ -9,6 +9,7 @@ import ./game { Game, is_home_untouched }
 import ./genes
 import ./next_door { NextDoor }
 import ./pages
+import ./questions { Question }
 import ./records { PlantId }
 import ./sheet { Sheet }
 import ./sidebar
@@ -36,16 +37,15 @@ type Overlay =
   | welcome
   | help
 
-// A line that shows until the next key. A question takes that key as its answer.
-type Prompt = confirm_quit | confirm_answer | confirm_waste | no_commissions_left
-
 pub type App {
   pub readonly game: Game,
   pub readonly has_quit: Bool = false,
   stage: Stage = :arranging,
   // The last is on top.
   overlays: List<Overlay> = [:welcome],
-  prompt: Prompt? = none,
+  question: Question? = none,
+  // The notice that no commissions are left. Unlike a question, it doesn't use up the next key.
+  shows_none_left: Bool = false,
   // This outlives its stage, so that the cursor stays where it was from season to season.
   arranging: Arranging = Arranging.new(),
 }
@@ -83,33 +83,39 @@ spec fn wastes_earnings(before: Game, after: Game) -> Bool {
 
 pub fn App.press(edit self, key: Key) {
   claim if wastes_earnings(old @game, @game) {
-    old @prompt == :confirm_waste and key is :char('y' | 'Y')
+    old @question == :waste_earnings and key is :char('y' | 'Y')
   }
 
   // Esc only ever backs out, so nothing is met, earned or recorded by it.
   claim if key is :escape { identical(@game, old @game) }
 
-  is_yes = key is :char('y' | 'Y')
-  match @prompt.take() {
-    some(:confirm_quit) => @has_quit = is_yes
-    some(:confirm_answer) => if is_yes and edit @stage is :next_door(trip) {
-      trip.show_answer(edit @game)
-    }
-    some(:confirm_waste) => if is_yes and @stage is :sowing(_) { @turn_season() }
-    some(:no_commissions_left) | none => @press_command(key)
+  @shows_none_left = false
+  match @question.take() {
+    some(question) => if questions.is_yes(key) { @agree_to(question) }
+    none => @press_command(key)
   }
 }
 
-// A key with Ctrl or Shift, such as Shift-Tab, is no command. But it isn't `y` either.
+// Takes a key with Ctrl or Shift, which is never a command or a yes.
 pub fn App.press_modified(edit self) {
   claim identical(@game, old @game)
 
-  if @prompt is some(:confirm_waste) { @prompt = none }
+  if @question is some(question) and not questions.outlasts_modified_keys(question) {
+    @question = none
+  }
+}
+
+fn App.agree_to(edit self, question: Question) {
+  match question {
+    :quit => @has_quit = true
+    :show_answer => if edit @stage is :next_door(trip) { trip.show_answer(edit @game) }
+    :waste_earnings => if @stage is :sowing(_) { @turn_season() }
+  }
 }
 
 fn App.press_command(edit self, key: Key) {
   match key {
-    :char('q') => @prompt = :confirm_quit
+    :char('q') => @question = :quit
     :char('?') => @open(:help)
     :char('t') => if @pointed_plant() is some(plant) { @open(:tree(Tree.new(plant))) }
     :char('v') => @open(:visits(@visit_log()))
@@ -169,13 +175,13 @@ fn App.press_in_stage(edit self, key: Key) {
       trip.clear_notice()  // Or it would be back if the flight were called off.
       @stage = :flying_next_door(trip, Flying.new())
     }
-    :next_door(_) if key is :char('s') => @prompt = :confirm_answer
+    :next_door(_) if key is :char('s') => @question = :show_answer
     :next_door(trip) => trip.press(key)
     :flying_next_door(trip, _) if key is :escape => @stage = :next_door(trip)
     :flying(_) | :flying_next_door(_, _) => if key is :enter | :char(' ') | :escape { @land() }
     :sowing(sowing) => match sowing.press(edit @game, key) {
       :sow_on => {}
-      :ask_about_earnings => @prompt = :confirm_waste
+      :ask_about_earnings => @question = :waste_earnings
       :finish => @turn_season()
     }
     :blooming(_) if key is :enter | :escape => @stage = :arranging
@@ -197,7 +203,7 @@ fn App.go_next_door(edit self) {
 
   match @game.next_commission {
     some(number) => @stage = :next_door(NextDoor.new(Commission.new(number)))
-    none => @prompt = :no_commissions_left
+    none => @shows_none_left = true
   }
 }
 
@@ -248,14 +254,8 @@ pub fn App.draw(self, palette: ColorSupport = :true_color) -> Sheet {
     none => @draw_stage(edit page)
   }
 
-  match @prompt {
-    some(:confirm_quit) => pages.confirm_quit(edit page)
-    some(:confirm_answer) => pages.confirm_answer(edit page)
-    some(:confirm_waste) => pages.confirm_waste(edit page, @game.unsown_earnings())
-    some(:no_commissions_left) => sidebar.paint_notice(edit page, "No commissions are left.")
-    none => {}
-  }
-
+  if @shows_none_left { sidebar.paint_notice(edit page, "No commissions are left.") }
+  if @question is some(question) { question.draw(@game, edit page) }
   page
 }
 

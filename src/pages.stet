@@ -183,26 +183,3 @@ pub fn commission_met(game: Game, number: Number, earned: [Earned], edit page: S
     faint,
   )
 }
-
-pub fn confirm_quit(edit page: Sheet) {
-  page.write(0, sheet.rows - 1, " ".repeat(sheet.columns))
-  page.keys([("Quit? The garden isn't saved.", ""), ("y", "quit"), ("Any other key", "stay")])
-}
-
-pub fn confirm_answer(edit page: Sheet) {
-  page.write(0, sheet.rows - 1, " ".repeat(sheet.columns))
-  page.keys([
-    ("Show an answer? Then this commission earns nothing.", ""),
-    ("y", "show"),
-    ("Other keys", "no"),
-  ])
-}
-
-pub fn confirm_waste(edit page: Sheet, seeds: Int) {
-  page.write(0, sheet.rows - 1, " ".repeat(sheet.columns))
-  page.keys([
-    ("Throw away {seeds.with_noun("seed", "seeds")} that you earned?", ""),
-    ("y", "throw away"),
-    ("Other keys", "no"),
-  ])
-}

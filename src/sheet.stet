@@ -107,6 +107,19 @@ pub fn Sheet.heading(edit self, title: Str, season: Int) {
 pub fn Sheet.keys(edit self, keys: [(Str, Str)]) {
   @fill(0, rows - 1, columns, 1, bar)
   @write(1, rows - 1, "")
+  @add_keys(keys)
+}
+
+// Replaces the last row's keys with a question, and the keys that answer it.
+pub fn Sheet.ask(edit self, question: Str, answers: [(Str, Str)]) {
+  @fill(0, rows - 1, columns, 1, bar)
+  @write(0, rows - 1, " ".repeat(columns))
+  @write(1, rows - 1, question, gold)
+  @add("   ", faint)
+  @add_keys(answers)
+}
+
+fn Sheet.add_keys(edit self, keys: [(Str, Str)]) {
   for (key, action) in keys {
     @add(key, gold)
     @add(" {action}  ", faint)
