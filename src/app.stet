@@ -19,13 +19,7 @@ import ./tree { Tree }
 import ./visit_log { VisitLog }
 
 // The parts of a season, in order. A trip next door begins and ends while arranging.
-type Stage =
-  | arranging
-  | next_door(NextDoor)
-  | flying_next_door(NextDoor, Flying)
-  | flying(Flying)
-  | sowing(Sowing)
-  | blooming(Blooming)
+type Stage = arranging | next_door(NextDoor) | flying(Flying) | sowing(Sowing) | blooming(Blooming)
 
 // Something to read, which covers the stage until it's closed.
 type Overlay =
@@ -52,11 +46,7 @@ pub type App {
   // The screen and the game agree on which part of the season it is.
   claim @game.has_flown == (@stage is :flying(_) | :sowing(_))
   // They also agree on which commission is open.
-  claim match @stage {
-    :next_door(trip) | :flying_next_door(trip, _) =>
-      @game.next_commission == trip.attempt.commission.number
-    else => true
-  }
+  claim if @stage is :next_door(trip) { @game.next_commission == trip.attempt.commission.number }
   claim every method { keeps_home(old self, self) }
 
 pub fn App.new(seed: Int, first_commission: Number = 1) -> App {
@@ -65,7 +55,7 @@ pub fn App.new(seed: Int, first_commission: Number = 1) -> App {
   App { game: Game.new(seed, first_commission) }
 }
 
-spec fn App.is_away(self) -> Bool { @stage is :next_door(_) | :flying_next_door(_, _) }
+spec fn App.is_away(self) -> Bool { @stage is :next_door(_) }
 
 // Nothing changes at home on the way next door, while there or on the way back.
 spec fn keeps_home(before: App, after: App) -> Bool {
@@ -156,7 +146,7 @@ fn App.pointed_plant(self) -> PlantId? {
   pot = match @stage {
     :arranging => try @arranging.pointed_pot(@game)
     :blooming(blooming) => blooming.selected
-    :next_door(_) | :flying_next_door(_, _) | :flying(_) | :sowing(_) => return none
+    :next_door(_) | :flying(_) | :sowing(_) => return none
   }
 
   @game.pots[pot]
@@ -170,15 +160,13 @@ fn App.press_in_stage(edit self, key: Key) {
     }
     :arranging if key is :char('n') and @arranging.carried is none => @go_next_door()
     :arranging => @arranging.press(edit @game, key)
-    :next_door(trip) if key is :escape and not trip.is_carrying() => @stage = :arranging
-    :next_door(trip) if key is :enter and not trip.is_carrying() => {
-      trip.clear_notice()  // Or it would be back if the flight were called off.
-      @stage = :flying_next_door(trip, Flying.new())
+    :next_door(trip) => match trip.press(key) {
+      :stay => {}
+      :ask_about_answer => @question = :show_answer
+      :go_home => @stage = :arranging
+      :land => @land()
     }
-    :next_door(_) if key is :char('s') => @question = :show_answer
-    :next_door(trip) => trip.press(key)
-    :flying_next_door(trip, _) if key is :escape => @stage = :next_door(trip)
-    :flying(_) | :flying_next_door(_, _) => if key is :enter | :char(' ') | :escape { @land() }
+    :flying(_) => if key is :enter | :char(' ') | :escape { @land() }
     :sowing(sowing) => match sowing.press(edit @game, key) {
       :sow_on => {}
       :ask_about_earnings => @question = :waste_earnings
@@ -209,24 +197,23 @@ fn App.go_next_door(edit self) {
 
 // Goes on from a flight that has ended or been skipped.
 fn App.land(edit self) {
-  if @stage is :flying(_) { @stage = :sowing(Sowing.new()) }
-  :flying_next_door(trip, _) = @stage else return
-  number = trip.attempt.commission.number
-  earned: List<Earned> = match @game.fly_next_door(trip.attempt) {
-    :missing(pods) => {
-      @stage = :next_door(trip.after_missing(pods))
-      return
+  match edit @stage {
+    :flying(_) => @stage = :sowing(Sowing.new())
+    :next_door(trip) => if trip.land(edit @game) is some(earned) {
+      number = trip.attempt.commission.number
+      @stage = :arranging
+      @open(:commission_met(number, earned))
     }
-    :earned(pods) => pods
-    :met_with_answer => []
+    :arranging | :sowing(_) | :blooming(_) => {}
   }
-
-  @stage = :arranging
-  @open(:commission_met(number, earned))
 }
 
 pub fn App.is_animating(self) -> Bool {
-  (@stage is :flying(_) | :flying_next_door(_, _)) and @overlays.is_empty()
+  @overlays.is_empty() and match @stage {
+    :flying(_) => true
+    :next_door(trip) => trip.is_flying()
+    :arranging | :sowing(_) | :blooming(_) => false
+  }
 }
 
 pub fn App.tick(edit self) {
@@ -234,8 +221,8 @@ pub fn App.tick(edit self) {
 
   has_ended = match edit @stage {
     :flying(flying) => flying.advance(@game.day())
-    :flying_next_door(trip, flying) => flying.advance(trip.attempt.day())
-    :arranging | :next_door(_) | :sowing(_) | :blooming(_) => false
+    :next_door(trip) => trip.advance()
+    :arranging | :sowing(_) | :blooming(_) => false
   }
 
   if has_ended { @land() }
@@ -263,8 +250,7 @@ fn App.draw_stage(self, edit page: Sheet) {
   match @stage {
     :arranging => @arranging.draw(@game, edit page)
     :next_door(trip) => trip.draw(@game, edit page)
-    :flying_next_door(trip, flying) => trip.draw_flight(flying, @game, edit page)
-    :flying(flying) => flying.draw(@game.layout, @game.blooms(), @game.season, edit page)
+    :flying(flying) => flying.draw(@game, edit page)
     :sowing(sowing) => sowing.draw(@game, edit page)
     :blooming(blooming) => blooming.draw(@game, edit page)
   }

@@ -80,10 +80,10 @@ test "no keys can break a screen" (seed: Int) {
 }
 
 test "in every part of a game, the help lists just the keys that do something" {
-  var player = Player.new(), rng = random.new(1), stages = Set<Text>()
+  var player = Player.new(), rng = random.new(1), stages = Set<(Text, Bool)>()
   for _ in 0..200 {
     player.press_unseen(if rng.below(4) == 0 { :char('n') } else { keys[rng.below(keys.size)] })
-    stages.add(player.app.stage.name)
+    stages.add((player.app.stage.name, player.app.is_animating()))
 
     // This points at a pot, wherever one can be pointed at.
     var reader = copy player
@@ -95,6 +95,7 @@ test "in every part of a game, the help lists just the keys that do something" {
     }
   }
 
+  // There are five stages, and next door the birds may be out or not.
   expect stages.size == 6
 }
 

@@ -3,6 +3,7 @@
 import ./art
 import ./birds { Bird, Hour }
 import ./forecast
+import ./game { Game }
 import ./garden { Garden, Pot, pot_count }
 import ./genes { Kind }
 import ./lawn { Point }
@@ -12,6 +13,7 @@ import ./sheet { Sheet, faint, gold }
 import ./sidebar
 
 pub const tick_length = 50ms
+pub const skip_key: (Str, Str) = ("Enter", "skip to the seeds")
 
 const dots_per_tick = 3
 const ticks_per_sip = 6
@@ -88,13 +90,19 @@ fn pollen_on(bird: Bird, done: [Round]) -> Pot? {
   stops.filter_map(stop => if stop.thing is :pot(pot) { pot } else { none }).last()
 }
 
-// `start` is how a commission's garden began, and is none at home.
-pub fn Flying.draw(
+// Draws a flight at home.
+pub fn Flying.draw(self, game: Game, edit page: Sheet) {
+  @paint_garden(edit page, game.layout, game.blooms(), game.season)
+  page.keys([skip_key])
+}
+
+// Paints all but the keys. If there's a `start`, the cells that things have left there are marked.
+pub fn Flying.paint_garden(
   self,
+  edit page: Sheet,
   layout: Garden,
   blooms: [Kind; pot_count],
   season: Int,
-  edit page: Sheet,
   start: Garden? = none,
 ) {
   day = rounds.plan_day(layout, blooms)
@@ -127,12 +135,6 @@ pub fn Flying.draw(
   page.write(0, 0, " ".repeat(sheet.columns))
   page.heading("The birds are out", season)
   forecast.paint_hours(edit page, @hour)
-  var keys: List<(Str, Str)> = [("Enter", "skip to the seeds")]
-  if start is not none {
-    keys.push(("Esc", "call off the flight, and record nothing"))
-  }
-
-  page.keys(keys)
 }
 
 // The tip of the bill is just short of the pose's point, and has the color of the pollen on it.

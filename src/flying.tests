@@ -1,4 +1,3 @@
-import ./game { Game }
 import ./garden { Cell, Perch, Thing }
 import ./player { Player }
 

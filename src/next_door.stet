@@ -1,4 +1,4 @@
-// The screen on which the gardener works at a neighbor's commission.
+// The screen on which the gardener works at a neighbor's commission, and watches the birds try it.
 import extra/tui { Key }
 import ./arranging { Arranging }
 import ./art
@@ -10,6 +10,7 @@ import ./lawn
 import ./pods { Pod }
 import ./sheet { Sheet, faint, gold }
 import ./sidebar
+import ./tin { Earned }
 
 type Notice = cant_lift | cant_drop(Refusal) | missing(List<Pod>)
 
@@ -17,17 +18,40 @@ pub type NextDoor {
   pub readonly attempt: Attempt,
   // This has a cursor and an hour of its own, so that those at home stay as they were.
   arranging: Arranging = Arranging.new(),
-  // This shows until the next key.
+  // This shows until the next key that arranges the garden or starts a flight.
   notice: Notice? = none,
+  // This is none while the gardener is arranging.
+  flight: Flying? = none,
 }
+
+// What a key leads to. `land` skips to the end of the flight.
+pub type Next = stay | ask_about_answer | go_home | land
 
 pub fn NextDoor.new(take commission: Commission) -> NextDoor {
   NextDoor { attempt: Attempt.new(commission) }
 }
 
-pub fn NextDoor.is_carrying(self) -> Bool { @arranging.carried is not none }
+pub fn NextDoor.is_flying(self) -> Bool { @flight is not none }
 
-pub fn NextDoor.press(edit self, key: Key) {
+pub fn NextDoor.press(edit self, key: Key) -> Next {
+  is_carrying = @arranging.carried is not none
+  match key {
+    :escape if @is_flying() => @flight = none
+    :enter | :char(' ') if @is_flying() => return :land
+    _ if @is_flying() => {}
+    :escape if not is_carrying => return :go_home
+    :enter if not is_carrying => {
+      @notice = none  // Or it would be back if the flight were called off.
+      @flight = Flying.new()
+    }
+    :char('s') => return :ask_about_answer
+    else => @arrange(key)
+  }
+
+  :stay
+}
+
+fn NextDoor.arrange(edit self, key: Key) {
   @notice = none
   if @arranging.dropped_by(key) is some(thing) {
     match @attempt.move(thing, @arranging.cursor) {
@@ -41,6 +65,28 @@ pub fn NextDoor.press(edit self, key: Key) {
   }
 }
 
+// Moves a flight on by one tick, and returns true when it's time to land.
+pub fn NextDoor.advance(edit self) -> Bool {
+  edit flight = @flight else return false
+  flight.advance(@attempt.day())
+}
+
+// Ends the flight, which only now counts. Returns none if it missed a pod, and otherwise what the
+// commission has earned, which is nothing if its answer was shown.
+pub fn NextDoor.land(edit self, edit game: Game) -> List<Earned>? {
+  proved require not game.has_flown and game.next_commission == @attempt.commission.number
+
+  @flight = none
+  match game.fly_next_door(@attempt) {
+    :missing(pods) => {
+      @notice = :missing(pods)
+      none
+    }
+    :earned(pods) => pods
+    :met_with_answer => []
+  }
+}
+
 // Arranges an answer, in return for what the commission would have earned.
 pub fn NextDoor.show_answer(edit self, edit game: Game) {
   claim game.has_seen_answer and @attempt.missing().is_empty()
@@ -51,13 +97,6 @@ pub fn NextDoor.show_answer(edit self, edit game: Game) {
   @notice = none
 }
 
-// Returns the screen that follows a flight which set no seed in these pods.
-pub fn NextDoor.after_missing(self, take pods: List<Pod>) -> NextDoor {
-  NextDoor { ..self, notice: :missing(pods) }
-}
-
-pub fn NextDoor.clear_notice(edit self) { @notice = none }
-
 // The attempt as it would be after a drop. One that would be refused leaves it as it is.
 fn NextDoor.preview(self) -> Attempt {
   var attempt = copy @attempt
@@ -66,6 +105,13 @@ fn NextDoor.preview(self) -> Attempt {
 }
 
 pub fn NextDoor.draw(self, game: Game, edit page: Sheet) {
+  match @flight {
+    some(flight) => @draw_flight(flight, game, edit page)
+    none => @draw_arrangement(game, edit page)
+  }
+}
+
+fn NextDoor.draw_arrangement(self, game: Game, edit page: Sheet) {
   attempt = @preview()
   commission = attempt.commission
 
@@ -78,10 +124,11 @@ pub fn NextDoor.draw(self, game: Game, edit page: Sheet) {
   @arranging.paint_keys(edit page, [("s", "answer"), ("Esc", "home")])
 }
 
-pub fn NextDoor.draw_flight(self, flying: Flying, game: Game, edit page: Sheet) {
+fn NextDoor.draw_flight(self, flight: Flying, game: Game, edit page: Sheet) {
   commission = @attempt.commission
-  flying.draw(@attempt.layout, commission.blooms, game.season, edit page, commission.start)
+  flight.paint_garden(edit page, @attempt.layout, commission.blooms, game.season, commission.start)
   paint_request(edit page, @attempt)
+  page.keys([flying.skip_key, ("Esc", "call off the flight, and record nothing")])
 }
 
 fn paint_request(edit page: Sheet, attempt: Attempt) {
