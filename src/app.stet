@@ -107,7 +107,7 @@ fn App.press_command(edit self, key: Key) {
   match key {
     :char('q') => @question = :quit
     :char('?') => @open(:help)
-    :char('t') => if @pointed_plant() is some(plant) { @open(:tree(Tree.new(plant))) }
+    :char('t') => if @tree_key() is :opens(plant) { @open(:tree(Tree.new(plant))) }
     :char('v') => @open(:visits(@visit_log()))
     :char('w') => @open(:album)
     _ if @overlays.is_empty() => @press_in_stage(key)
@@ -137,19 +137,21 @@ fn App.visit_log(self) -> VisitLog {
   VisitLog.at_latest(records)
 }
 
-// Whether `t` shows a pot's tree in this part of the season.
-fn App.has_trees(self) -> Bool { @stage is :arranging | :blooming(_) }
+// What `t` would do. The help leaves it out where it's unused, but not just for want of a pot.
+type TreeKey = opens(PlantId) | needs_a_pot | unused
 
-fn App.pointed_plant(self) -> PlantId? {
-  if @overlays.last() is some(:wish_granted) { return @game.records.first_of(genes.wish) }
-
-  pot = match @stage {
-    :arranging => try @arranging.pointed_pot(@game)
-    :blooming(blooming) => blooming.selected
-    :next_door(_) | :flying(_) | :sowing(_) => return none
+fn App.tree_key(self) -> TreeKey {
+  if @overlays.last() is some(:wish_granted) and @game.records.first_of(genes.wish) is some(wish) {
+    return :opens(wish)
   }
 
-  @game.pots[pot]
+  pot = match @stage {
+    :arranging => @arranging.pointed_pot(@game) else return :needs_a_pot
+    :blooming(blooming) => blooming.selected
+    :next_door(_) | :flying(_) | :sowing(_) => return :unused
+  }
+
+  :opens(@game.pots[pot])
 }
 
 fn App.press_in_stage(edit self, key: Key) {
@@ -237,7 +239,7 @@ pub fn App.draw(self, palette: ColorSupport = :true_color) -> Sheet {
     some(:wish_granted) => pages.wish_granted(@game, edit page)
     some(:commission_met(number, earned)) => pages.commission_met(@game, number, earned, edit page)
     some(:welcome) => pages.welcome(@game, edit page)
-    some(:help) => pages.help(@game, @has_trees(), edit page)
+    some(:help) => pages.help(@game, @tree_key() is not :unused, edit page)
     none => @draw_stage(edit page)
   }
 
