@@ -100,7 +100,7 @@ pub fn Arranging.draw(self, game: Game, edit page: Sheet) {
   @paint_garden(edit page, layout, blooms, day)
   if pot is some(pointed) { sidebar.paint_origin(edit page, game, pointed) }
   if @perch_to_tie(game) is some(perch) { sidebar.paint_ribbon_key(edit page, layout, perch) }
-  page.write(1, 22, advice.for_garden(blooms, day, pot), sheet.gold)
+  page.message(advice.for_garden(blooms, day, pot), sheet.gold)
   @paint_keys(edit page, [("t", "tree"), ("n", "neighbor")])
 }
 

@@ -41,11 +41,7 @@ pub fn Blooming.draw(self, game: Game, edit page: Sheet) {
   for pot in 0..pot_count { @paint_tile(edit page, game, pot) }
 
   kind = game.bloom(@selected)
-  page.write(
-    1,
-    22,
-    "Pot {pot_letter(@selected)} has {kind.strength()} of the 6 strong copies that a ",
-  )
+  page.message("Pot {pot_letter(@selected)} has {kind.strength()} of the 6 strong copies that a ")
   page.add(genes.wish.name(), art.petal(genes.wish))
   page.add(" needs.")
   page.keys([

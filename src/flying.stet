@@ -132,7 +132,7 @@ pub fn Flying.paint_garden(
   }
 
   // This comes last, to cover the wings of a bird that's in the top hedge.
-  page.write(0, 0, " ".repeat(sheet.columns))
+  page.erase_row(0)
   page.heading("The birds are out", season)
   forecast.paint_hours(edit page, @hour)
 }

@@ -12,7 +12,7 @@ const top = 19
 
 // Lists the hours in the heading, with the one that's showing picked out.
 pub fn paint_hours(edit page: Sheet, showing: Hour) {
-  page.write(28, 0, "")
+  page.move_pen(28, 0)
   for hour in Hour.all {
     if hour == showing { page.add("[{hour.name}]", gold) } else { page.add(" {hour.name} ", faint) }
   }
@@ -37,7 +37,7 @@ pub fn paint_birds(
     page.write(12, row, if flight.patch is none { "circuit " } else { "defends " })
     paint_stops(edit page, flight)
 
-    page.write(37, row, "")
+    page.move_pen(37, row)
     if flight.patch is some(patch) {
       paint_sums(edit page, patch, bird, hour)
     } else if round.best_offer(layout, blooms, bird) is some(patch) {

@@ -133,14 +133,14 @@ fn NextDoor.draw_flight(self, flight: Flying, game: Game, edit page: Sheet) {
 
 fn paint_request(edit page: Sheet, attempt: Attempt) {
   missing = attempt.missing()
-  page.write(1, 22, "")
+  page.move_pen(1, sheet.message_row)
   for pod in attempt.commission.request {
     if missing.has(pod) { page.add("☐", faint) } else { page.add("✓", gold) }
     page.add(" {pod.name()}  ", art.plumage(pod.bird))
   }
 
   allowed = commissions.size_of(attempt.commission.number)
-  page.write(62, 22, "{attempt.moves_used()} of {allowed} moves used", gold)
+  page.write(62, sheet.message_row, "{attempt.moves_used()} of {allowed} moves used", gold)
 }
 
 fn Notice.text(self, commission: Commission) -> Text {

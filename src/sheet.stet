@@ -6,9 +6,13 @@ import extra/tui { Color, Frame, Style }
 pub const columns = 80
 pub const rows = 24
 
+// The last row lists the keys, and the one above it has a line of advice, a warning or a request.
+const keys_row = rows - 1
+pub const message_row = keys_row - 1
+
 pub const paper = Color.rgb(17, 23, 20)
 pub const bar = Color.rgb(34, 46, 39)
-pub const highlight = Color.rgb(62, 78, 64)
+const highlight = Color.rgb(62, 78, 64)
 pub const ink = Color.rgb(228, 226, 212)
 pub const faint = Color.rgb(150, 164, 150)
 pub const gold = Color.rgb(250, 208, 96)
@@ -43,10 +47,15 @@ pub fn Sheet.fill(edit self, left: Int, top: Int, width: Int, height: Int, backg
   }
 }
 
-// Whatever falls off the sheet is left out.
-pub fn Sheet.write(edit self, column: Int, row: Int, text: Str, color: Color = ink) {
+// Says where the next `add` begins.
+pub fn Sheet.move_pen(edit self, column: Int, row: Int) {
   @pen_column = column
   @pen_row = row
+}
+
+// Whatever falls off the sheet is left out.
+pub fn Sheet.write(edit self, column: Int, row: Int, text: Str, color: Color = ink) {
+  @move_pen(column, row)
   @add(text, color)
 }
 
@@ -59,6 +68,11 @@ pub fn Sheet.add(edit self, text: Str, color: Color = ink) {
 
     @pen_column += 1
   }
+}
+
+// Removes a row's text from this column on, and leaves its background.
+pub fn Sheet.erase_row(edit self, row: Int, from_column: Int = 0) {
+  @write(from_column, row, " ".repeat(columns - from_column))
 }
 
 // Paints the upper and lower halves of a character.
@@ -103,18 +117,29 @@ pub fn Sheet.heading(edit self, title: Str, season: Int) {
   @write(columns - 1 - label.size, 0, label)
 }
 
+// Picks out the row of a list that's selected. Where tints don't show, the mark alone does that.
+pub fn Sheet.select_row(edit self, row: Int, width: Int) {
+  @fill(0, row, width, 1, highlight)
+  @write(0, row, "▸", gold)
+}
+
+// Starts the line above the keys, which `add` can carry on.
+pub fn Sheet.message(edit self, text: Str, color: Color = ink) {
+  @write(1, message_row, text, color)
+}
+
 // Fills the last row with keys and what they do.
 pub fn Sheet.keys(edit self, keys: [(Str, Str)]) {
-  @fill(0, rows - 1, columns, 1, bar)
-  @write(1, rows - 1, "")
+  @fill(0, keys_row, columns, 1, bar)
+  @move_pen(1, keys_row)
   @add_keys(keys)
 }
 
 // Replaces the last row's keys with a question, and the keys that answer it.
 pub fn Sheet.ask(edit self, question: Str, answers: [(Str, Str)]) {
-  @fill(0, rows - 1, columns, 1, bar)
-  @write(0, rows - 1, " ".repeat(columns))
-  @write(1, rows - 1, question, gold)
+  @fill(0, keys_row, columns, 1, bar)
+  @erase_row(keys_row)
+  @write(1, keys_row, question, gold)
   @add("   ", faint)
   @add_keys(answers)
 }

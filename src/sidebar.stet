@@ -44,11 +44,11 @@ pub fn paint_thing(
 // Covers what's said about the thing under the cursor.
 pub fn paint_notice(edit page: Sheet, text: Str) {
   page.fill(left - 1, 1, sheet.columns, seeds_top - 2, sheet.bar)
-  for row in 1..seeds_top - 1 { page.write(left, row, " ".repeat(sheet.columns - left)) }
+  for row in 1..seeds_top - 1 { page.erase_row(row, from_column: left) }
   page.lines(left, 2, text, gold)
 }
 
-pub fn paint_wish(edit page: Sheet) {
+fn paint_wish(edit page: Sheet) {
   page.write(left, 1, "You hope for a")
   page.write(left, 2, genes.wish.name(), art.petal(genes.wish))
   art.paint_portrait(edit page, left, 3, genes.wish)

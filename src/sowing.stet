@@ -75,12 +75,10 @@ pub fn Sowing.draw(self, game: Game, edit page: Sheet) {
 
   match @warning {
     some(:empty_pod) =>
-      page.write(1, 22, "That pod is empty. A pot's letter takes its seed back out.", gold)
+      page.message("That pod is empty. A pot's letter takes its seed back out.", gold)
     some(:nothing_sown) =>
-      page.write(1, 22, "Nothing is sown. Press Enter again to throw all these seeds away.", gold)
-    none => page.write(
-      1,
-      22,
+      page.message("Nothing is sown. Press Enter again to throw all these seeds away.", gold)
+    none => page.message(
       "A seed replaces its pot's plant. Unsown seeds don't keep until next season.",
       faint,
     )
@@ -95,10 +93,7 @@ pub fn Sowing.draw(self, game: Game, edit page: Sheet) {
 }
 
 fn paint_packet(edit page: Sheet, row: Int, game: Game, packet: Packet, is_selected: Bool) {
-  if is_selected {
-    page.fill(0, row, pots_left - 1, 1, sheet.highlight)
-    page.write(0, row, "▸", gold)
-  }
+  if is_selected { page.select_row(row, pots_left - 1) }
 
   if packet is not :cutting(_) {
     left = game.seeds_left(packet) else panic("a pod stays in the tin until the season ends")

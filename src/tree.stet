@@ -80,10 +80,7 @@ pub fn Tree.draw(self, game: Game, edit page: Sheet) {
   page.heading("Family tree of plant #{@root + 1}", game.season)
   for index, twig in @twigs(records) {
     row = 2 + index
-    if index == @selected {
-      page.fill(0, row, 66, 1, sheet.highlight)
-      page.write(0, row, "▸", gold)
-    }
+    if index == @selected { page.select_row(row, 66) }
 
     page.write(2, row, twig.branch, faint)
     art.add_flower(edit page, records.kind_of(twig.plant))

@@ -39,10 +39,7 @@ pub fn VisitLog.draw(self, game: Game, edit page: Sheet) {
   first = sheet.first_in_view(@selected, records.visits.size, visible_rows)
   for index, visit in records.visits[first..].first_items(visible_rows) {
     (id, row) = (first + index, 2 + index)
-    if id == @selected {
-      page.fill(0, row, sheet.columns, 1, sheet.highlight)
-      page.write(0, row, "▸", gold)
-    }
+    if id == @selected { page.select_row(row, sheet.columns) }
 
     page.write(1, row, "{id + 1}".pad_start(6) + "{visit.season}".pad_start(7), faint)
     page.write(15, row, visit.hour.name, faint)
