@@ -139,36 +139,42 @@ fn paint_reach(edit page: Sheet, perch: Cell, ground: Color, mark: Color) {
   }
 }
 
-// Draws each bird's way in dots, and tints each patch and the reach of a perch that's pointed at.
+// Paints where the birds go in a round, and the reach of a perch that's pointed at. Each layer
+// covers those before it: a route's dots mustn't hide the marks of a patch, and a patch hides a
+// mere reach.
 pub fn paint_round(edit page: Sheet, round: Round, pointed_perch: Cell? = none) {
-  for flight in round.flights {
-    var from = base_of(flight)
-    for stop in flight.stops {
-      to = point_at(stop.cell)
-      length = from.distance(to)
-      for along in 0..length by 2 {
-        dot = from.toward(to, along, length)
-        page.dot(dot.x, dot.y, art.plumage(flight.bird))
-      }
-
-      from = to
-    }
-  }
-
-  // These come after the dots, which would cover their marks.
+  for flight in round.flights { paint_route(edit page, flight) }
   if pointed_perch is some(perch) { paint_reach(edit page, perch, mown, sheet.faint) }
+  paint_patches(edit page, round)
+  paint_names(edit page)
+}
 
-  // Where two patches overlap, the ground is the first bird's, as the flowers are.
+// Draws a bird's way in dots.
+fn paint_route(edit page: Sheet, flight: Flight) {
+  var from = base_of(flight)
+  for stop in flight.stops {
+    to = point_at(stop.cell)
+    length = from.distance(to)
+    for along in 0..length by 2 {
+      dot = from.toward(to, along, length)
+      page.dot(dot.x, dot.y, art.plumage(flight.bird))
+    }
+
+    from = to
+  }
+}
+
+// Where two patches overlap, the ground is the first bird's, as the flowers are.
+fn paint_patches(edit page: Sheet, round: Round) {
   for _, flight in reverse round.flights {
     patch = flight.patch else continue
-    paint_reach(
-      edit page,
-      patch.center,
-      art.turf(flight.bird, page.palette),
-      art.plumage(flight.bird),
-    )
+    turf = art.turf(flight.bird, page.palette)
+    paint_reach(edit page, patch.center, turf, art.plumage(flight.bird))
   }
+}
 
+// Writes each bird's name in its gap in the hedge, over the start of any route from there.
+fn paint_names(edit page: Sheet) {
   for bird in Bird.all {
     gap = gap_of(bird)
     column = min(gap.x / 2 - 2, left + columns - bird.title.size - 1)
