@@ -99,7 +99,15 @@ test "in every part of a game, the help lists just the keys that do something" {
   expect stages.size == 6
 }
 
-// These were written down before there were commissions.
+// People may share a game's number or a commission's, so those have to keep their meaning. The next
+// three tests guard that. One fails if a rule about the birds changes, or the order in which luck
+// is drawn. Unless you meant to change what a number gives, mend the code and leave the value here.
+// If you did, get the other tests to pass first, then copy in the new value and say so in the
+// commit.
+//
+// They also depend on the keys that `Player.play_season` draws, and the digests on how values
+// print, so renaming a field changes one. If that's all that changed, print the value as it was.
+
 test "a game's number and keys grow the flowers that they always have" {
   var player = Player.new(1), rng = random.new(1)
   for _ in 0..6 { player.play_season(edit rng) }
@@ -108,7 +116,6 @@ test "a game's number and keys grow the flowers that they always have" {
       + "short scarlet, long pink, short sky, medium sky, medium white"
 }
 
-// These digests were written down before there were ribbons.
 test "without ribbons, games have the visits and the seeds that they always have" {
   var all = ""
   for seed in 1..=50 {

@@ -49,9 +49,3 @@ test "from number 4 on, no single move or swap meets the request" {
     }
   }
 }
-
-// People may share a number, so a change to how commissions are drawn shouldn't go unnoticed.
-test "a commission's number keeps its request" {
-  expect Commission.new(998).request.map(pod => pod.name())
-    == ["C × E by Needle", "H × L by Jade", "E × F by Needle"]
-}

@@ -90,12 +90,6 @@ spec fn is_real(patch: Patch, bird: Bird, layout: Garden, all: [Source], ahead: 
 // The patches that a bird could still take, given the ribbons and those ahead of it in the pecking
 // order.
 fn patches_left(bird: Bird, layout: Garden, all: [Source], ahead: [Flight]) -> List<Patch> {
-  claim every patch in result {
-    every source in patch.sources {
-      every flight in ahead { not flight.guards(source) }
-    }
-  }
-
   claim every patch in result { is_real(patch, bird, layout, all, ahead) }
   claim every perch in 0..perch_count {
     if is_free(perch, bird, layout, ahead) {

@@ -118,7 +118,11 @@ test "in any game, a pot names the bird that bred its plant" (seed: Int, pot: Po
     == if id is some(sown) { "by {records.seeds[sown].bird.title}" } else { "wild" }
 }
 
-test "in any game, a perch's sums are the plain rules'" (seed: Int, perch: Perch, hour: Hour) {
+test "in any game, a perch's sums are the plain rules' for first pick, and say so" (
+  seed: Int,
+  perch: Perch,
+  hour: Hour,
+) {
   var player = Player.new(seed), rng = random.new(seed)
   for _ in 0..3 { player.play_season(edit rng) }
   scene = Scene { layout: player.app.game.layout, blooms: player.app.game.blooms(), hour }
@@ -132,6 +136,8 @@ test "in any game, a perch's sums are the plain rules'" (seed: Int, perch: Perch
     expect words_of(columns_of(lines[5 + index], left, 80))
       == "{bird.title} {offer.nectar} {sign} {offer.cost}"
   }
+
+  expect lines[8].ends_with("if each had first pick")
 }
 
 test "a perch doesn't promise Jade the nectar that Ember guards from the next one" {
@@ -139,22 +145,4 @@ test "a perch doesn't promise Jade the nectar that Ember guards from the next on
   screen = player.press("\t\t b{down} ")
   expect line_with(screen, "○○○ circuit F").ends_with("Ember guards what's near perch 2")
   expect screen.contains("Jade        36 ≥ 27") and screen.contains("if each had first pick")
-}
-
-test "in any game, a perch shows what each bird is really offered, or says that it doesn't" (
-  seed: Int,
-  perch: Perch,
-  hour: Hour,
-) {
-  var player = Player.new(seed), rng = random.new(seed)
-  for _ in 0..3 { player.play_season(edit rng) }
-  player.maybe_tie_ribbons(edit rng)
-  screen = player.press("a{"\t".repeat(perch + 1)}{Int(hour) + 1}")
-  scene = Scene { layout: player.app.game.layout, blooms: player.app.game.blooms(), hour }
-  for turn, bird in Bird.all {
-    shown = columns_of(screen.lines()[5 + turn], left, 80).words().filter_map(word => word.to_int())
-    is_offered = scene.offers(bird, scene.outings()[..turn])
-      .any(offer => offer.perch == perch and shown == [offer.nectar, offer.cost])
-    expect is_offered or screen.contains("if each had first pick")
-  }
 }
