@@ -1,11 +1,9 @@
 import random
 import ./game { Game }
-import ./player { Player, down, left, right, up }
+import ./player { Player, down, left, right, screen_after, up }
+import ./reading { message_of }
 
-fn advice_after(keys: Str) -> Text {
-  var player = Player.new()
-  player.press(keys).lines()[22].trim()
-}
+fn advice_after(keys: Str) -> Text { message_of(screen_after(keys)) }
 
 test "the first garden needs stirring, and one swap does it" {
   expect advice_after("").starts_with("These seeds would be just like their parents.")
@@ -38,12 +36,12 @@ test "a day with no seeds isn't said to have seeds like their parents" {
   var player = with_no_seeds()
   screen = player.press("")
   expect screen.contains("Today's seeds: 0")
-  expect screen.lines()[22].trim() == "No bird visits two flowers, so there will be no seeds."
+  expect message_of(screen) == "No bird visits two flowers, so there will be no seeds."
 }
 
 // Judges a screen's advice by what the birds then did. `pot` is the one that was pointed at.
 fn is_borne_out(screen: Str, flown: Game, pot: Pot?) -> Bool {
-  advice = screen.lines()[22].trim()
+  advice = message_of(screen)
   records = flown.records
   visits = records.visits.filter(visit => visit.season == flown.season)
   seeds = records.seeds.filter(seed => records.visits[seed.delivery].season == flown.season)

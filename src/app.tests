@@ -4,6 +4,7 @@ import sha256
 import ./garden
 import ./player { Player, escape, shift_tab }
 import ./pods { pods_of_day }
+import ./reading { footer_of }
 
 test "quitting takes a y, and any other key only cancels it" {
   var player = Player.new()
@@ -88,7 +89,7 @@ test "in every part of a game, the help lists just the keys that do something" {
     // This points at a pot, wherever one can be pointed at.
     var reader = copy player
     help = reader.press("a?")
-    listed = help.lines()[23].words().list()
+    listed = footer_of(help).words().list()
     for (name, key) in [("t", "t"), ("v", "v"), ("w", "w"), ("q", "q"), ("Esc", escape)] {
       var trier = copy reader
       expect listed.has(name) == (trier.press(key) != help)

@@ -1,8 +1,7 @@
 import ./birds { Bird }
-import ./player {
-  Player, columns_of, down, escape, left, line_with, perch_for_jade, right, up, words_of,
-}
+import ./player { Player, down, escape, left, perch_for_jade, right, up }
 import ./pods { Pod }
+import ./reading { drawn_in, line_of, line_with, sidebar_of }
 
 fn cell_after(keys: Str, thing: Thing) -> (Int, Int) {
   var player = Player.new()
@@ -41,7 +40,7 @@ test "what's carried is drawn at the cursor" {
 
 // A bird's line in the forecast for each hour. This leaves the morning's showing.
 fn day_of(edit player: Player, bird: Bird) -> List<Text> {
-  ["3", "2", "1"].map(key => words_of(player.press(key).lines()[19 + Int(bird)])).reversed()
+  ["3", "2", "1"].map(key => line_of(player.press(key), bird)).reversed()
 }
 
 // What each of those lines says after the bird's stops.
@@ -51,10 +50,6 @@ fn sums_of(edit player: Player, bird: Bird) -> List<Text> {
 
 fn paying(perch: Int, nectar: [Int], chasing: Int) -> List<Text> {
   nectar.map(amount => "perch {perch} pays: nectar {amount} ≥ chasing {chasing}")
-}
-
-fn sidebar_of(screen: Str) -> List<Text> {
-  screen.lines()[1..19].map(line => words_of(columns_of(line, sidebar.left, 80)))
 }
 
 fn seeds_on(screen: Str) -> Int? {
@@ -70,17 +65,17 @@ test "r gives perch 1 to Ember, and then to Jade, who can drink from the long fl
   day = player.app.game.day()
 
   embers = player.press("r")
-  expect sidebar_of(embers)[0] == "Perch 1 Ember's ribbon" and player.app.game.day() == day
+  expect sidebar_of(embers)[0] == "Perch 1  Ember's ribbon" and player.app.game.day() == day
   expect sidebar_of(embers)[9..] == sidebar_of(untied)[9..]
 
   jades = player.press("r")
-  expect sidebar_of(jades)[0] == "Perch 1 Jade's ribbon" and seeds_on(jades) == 26
+  expect sidebar_of(jades)[0] == "Perch 1  Jade's ribbon" and seeds_on(jades) == 26
   expect sums_of(edit player, :jade) == paying(1, [38, 32, 22], 21)
   expect day_of(edit player, :jade).all(line => line.starts_with("Jade ■■■ defends ╩→A→D→C→I "))
   expect sums_of(edit player, :ember)[..2] == paying(2, [24, 20], 18)
   expect day_of(edit player, :ember)[2].starts_with("Ember ■■○ circuit")
-  expect sidebar_of(player.press("i")).has("3 C ✿ × I══✿ Jade")
-  expect sidebar_of(player.press("i")).has("2 A ✿ × I══✿ Jade")
+  expect sidebar_of(player.press("i")).has("3  C ✿  × I══✿  Jade")
+  expect sidebar_of(player.press("i")).has("2  A ✿  × I══✿  Jade")
 }
 
 test "a ribbon's cross is flown, sown and named in the tree, and the ribbon stays" {
@@ -99,7 +94,7 @@ test "a ribbon's cross is flown, sown and named in the tree, and the ribbon stay
 
   screen = player.press("{escape}\ra\t")
   expect screen.contains("Season 2") and seeds_on(screen) == 26
-  expect sidebar_of(screen)[0] == "Perch 1 Jade's ribbon"
+  expect sidebar_of(screen)[0] == "Perch 1  Jade's ribbon"
 }
 
 // Moves the middle feeder to just above perch 2, and points at that perch.
@@ -119,7 +114,7 @@ test "a bird keeps to its ribbon's perch, and leaves a richer one to the others"
 test "r skips a ribbon that's on another perch" {
   var player = Player.new()
   screen = player.press("{feeder_by_perch_2}ri b \tr")
-  expect sidebar_of(screen)[0] == "Perch 1 Jade's ribbon" and seeds_on(screen) == 30
+  expect sidebar_of(screen)[0] == "Perch 1  Jade's ribbon" and seeds_on(screen) == 30
   expect sums_of(edit player, :ember).all(sums => sums.starts_with("perch 2 pays"))
   expect sums_of(edit player, :jade).all(sums => sums.starts_with("perch 1 pays"))
 }
@@ -128,8 +123,8 @@ test "a ribbon moves with its perch, whether that's carried or displaced" {
   var player = Player.new()
   _ = player.press("{feeder_by_perch_2}r")
   screen = player.press(each(" a\t", " a\t ", "a\t \t a\t\t"))
-  expect sidebar_of(screen)[0] == "Perch 2 Ember's ribbon" and seeds_on(screen) == 28
-  expect columns_of(screen.lines()[7], 9, 12) == "∞┃2" and screen.count("∞") == 1
+  expect sidebar_of(screen)[0] == "Perch 2  Ember's ribbon" and seeds_on(screen) == 28
+  expect drawn_in(screen, Cell { column: 2, row: 2 })[1] == "∞┃2" and screen.count("∞") == 1
   expect sums_of(edit player, :ember) == paying(2, [36, 30, 20], 14)
 }
 
@@ -140,10 +135,10 @@ test "the third r ties Needle's ribbon, and the fourth takes it off" {
   expect sums_of(edit player, :jade).all(sums => sums.starts_with("perch 1 pays"))
 
   screen = player.press("rrr")
-  expect sidebar_of(screen)[0] == "Perch 1 Needle's ribbon" and seeds_on(screen) == 26
+  expect sidebar_of(screen)[0] == "Perch 1  Needle's ribbon" and seeds_on(screen) == 26
   expect sums_of(edit player, :needle) == paying(1, [44, 38, 28], 28)
   expect day_of(edit player, :jade).all(line => line.starts_with("Jade ○○○ circuit"))
-  expect sidebar_of(player.press("i")).has("3 I══✿ × J══✿ Needle")
+  expect sidebar_of(player.press("i")).has("3  I══✿ × J══✿  Needle")
   expect player.press("\tr") == untied
 }
 

@@ -1,5 +1,6 @@
 import random
-import ./player { Player, columns_of, down, left, line_with, words_of }
+import ./player { Player, down, left }
+import ./reading { columns_of, line_with, words_of }
 
 test "each seedling names its bird, and only the first of a kind is new" {
   var player = Player.in_bloom()

@@ -1,27 +1,25 @@
 import random
-import extra/tui
 import ./game { Game }
 import ./plain_birds { Outing, Scene, draw_scene }
-import ./player { Player, columns_of, down, left, perch_for_jade, right, up, words_of }
+import ./player { Player, down, left, perch_for_jade, right, screen_after, up }
+import ./reading { bird_lines, columns_of, frame_of, line_of, words_of }
 import ./records { PlantId }
 
-fn line_for(bird: Bird, keys: Str) -> Text {
-  var player = Player.new()
-  player.press(keys).lines()[top + Int(bird)].words().list().join(" ")
-}
-
 test "a defender's line has its stops, and the sums that keep it there" {
-  expect line_for(:ember, "") == "Ember ■■■ defends ╩→A→B→C→D perch 1 pays: nectar 36 ≥ chasing 14"
+  expect line_of(screen_after(""), :ember)
+    == "Ember ■■■ defends ╩→A→B→C→D perch 1 pays: nectar 36 ≥ chasing 14"
 }
 
 test "a wanderer's line has its circuit, and the patch that came nearest to paying" {
-  expect line_for(:jade, "") == "Jade ○○○ circuit F→E→H perch 2 won't pay: nectar 24 < chasing 27"
+  expect line_of(screen_after(""), :jade)
+    == "Jade ○○○ circuit F→E→H perch 2 won't pay: nectar 24 < chasing 27"
+  expect bird_lines(screen_after(""))[1].starts_with(" Jade   ○○○ circuit")
 }
 
 test "the forecast follows what's being carried, and the hour" {
   carry_feeder_away = "\t\t\t\t {right}{right}{right}"
-  expect line_for(:ember, carry_feeder_away).contains("nectar 24 ≥ chasing 12")
-  expect line_for(:ember, "{carry_feeder_away}3").contains("nectar 12 ≥ chasing 12")
+  expect line_of(screen_after(carry_feeder_away), :ember).contains("nectar 24 ≥ chasing 12")
+  expect line_of(screen_after("{carry_feeder_away}3"), :ember).contains("nectar 12 ≥ chasing 12")
 }
 
 // From a pot, this moves perch 2 seven cells left, beside perch 1.
@@ -30,31 +28,31 @@ const perch_2_beside_1: Text = "a\t\t {left.repeat(7)} "
 test "a bird whose ribbon's perch has been stripped by another's patch is told whose" {
   keys = "{perch_for_jade}{perch_2_beside_1}"
   for hour in ["1", "2"] {
-    expect line_for(:ember, keys + hour).contains("perch 2 pays")
-    expect line_for(:jade, keys + hour).ends_with(" Ember guards what's near perch 1")
-    expect line_for(:needle, keys + hour).ends_with(" nothing to drink near a free perch")
+    expect line_of(screen_after(keys + hour), :ember).contains("perch 2 pays")
+    expect line_of(screen_after(keys + hour), :jade).ends_with(" Ember guards what's near perch 1")
+    expect line_of(screen_after(keys + hour), :needle)
+      .ends_with(" nothing to drink near a free perch")
   }
 
-  expect line_for(:jade, keys + "3").ends_with(" perch 1 pays: nectar 22 ≥ chasing 21")
-  expect line_for(:needle, keys + "3").ends_with(" Jade guards what's near perch 2")
-  var player = Player.new()
-  expect player.press(keys).contains("Today's seeds: 22")
+  expect line_of(screen_after(keys + "3"), :jade).ends_with(" perch 1 pays: nectar 22 ≥ chasing 21")
+  expect line_of(screen_after(keys + "3"), :needle).ends_with(" Jade guards what's near perch 2")
+  expect screen_after(keys).contains("Today's seeds: 22")
 }
 
 test "a bird with no ribbon is told who guards a free perch's nectar, at home or next door" {
   place = each("", "n")
-  expect line_for(:needle, place).ends_with(" nothing to drink near a free perch")
-  expect line_for(each(Bird.jade, :needle), "{place}{perch_2_beside_1}{each("1", "2", "3")}")
-    .ends_with(" Ember guards what's near perch 2")
+  expect line_of(screen_after(place), :needle).ends_with(" nothing to drink near a free perch")
+  screen = screen_after("{place}{perch_2_beside_1}{each("1", "2", "3")}")
+  expect line_of(screen, each(Bird.jade, :needle)).ends_with(" Ember guards what's near perch 2")
 }
 
 test "two birds that guard what's near a perch are both named" {
   keys = "\t\t {left}{left} \t {right.repeat(3)}{up.repeat(4)} "
-  expect line_for(:needle, keys + each("1", "2"))
+  expect line_of(screen_after(keys + each("1", "2")), :needle)
     .ends_with(" Ember and Jade guard what's near perch 3")
-  expect line_for(:needle, keys + "3").ends_with(" perch 3 won't pay: nectar 8 < chasing 16")
-  var player = Player.new()
-  expect player.press(keys).contains("Today's seeds: 26")
+  expect line_of(screen_after(keys + "3"), :needle)
+    .ends_with(" perch 3 won't pay: nectar 8 < chasing 16")
+  expect screen_after(keys).contains("Today's seeds: 26")
 }
 
 test "routes are drawn on the lawn" {
@@ -111,13 +109,12 @@ fn plain_line(scene: Scene, bird: Bird) -> Text {
   }
 }
 
-// The birds' lines, as they're painted.
-fn lines_for(scene: Scene) -> List<Text> {
-  var page = Sheet.new(), frame = tui.Frame.new((80, 24))
+// A screen that has only the birds' lines.
+fn forecast_of(scene: Scene) -> Text {
+  var page = Sheet.new()
   day = rounds.plan_day(scene.layout, scene.blooms)
   paint_birds(edit page, scene.layout, scene.blooms, day, scene.hour)
-  page.show(edit frame)
-  frame.text().lines()[top..top + 3].map(line => words_of(line))
+  frame_of(page).text()
 }
 
 test "in any garden, a bird is said to have nothing to drink only if there's none at all" {
@@ -125,8 +122,9 @@ test "in any garden, a bird is said to have nothing to drink only if there's non
   for _ in 0..2000 {
     var scene = draw_scene(edit rng)
     for _ in 0..rng.below(4) { scene.layout.change_ribbon(rng.below(3)) }
-    for turn, line in lines_for(scene) {
-      bird = Bird.all[turn]
+    screen = forecast_of(scene)
+    for turn, bird in Bird.all {
+      line = line_of(screen, bird)
       if line.contains("nothing to drink") {
         open = scene.offers(bird, scene.outings()[..turn])
         expect open.all(offer => scene.drinks_near(bird, offer.perch).is_empty())
@@ -157,7 +155,7 @@ fn expect_flight_as_forecast(edit player: Player) {
   game = player.app.game
   for hour in Hour.all {
     for bird in Bird.all {
-      line = screens[Int(hour)].lines()[top + Int(bird)]
+      line = bird_lines(screens[Int(hour)])[Int(bird)]
       expect words_of(line)
         == plain_line(Scene { layout: game.layout, blooms: game.blooms(), hour }, bird)
 
@@ -190,6 +188,6 @@ test "in any game, the birds make the visits that the screen forecast" (
 test "a crowded patch shows its first eight stops" {
   var player = Player.new()
   screen = player.press("e a{down} f b{down} g d{right} h a{up} ")
-  expect screen.lines()[top].contains("…")
+  expect line_of(screen, :ember).contains("…")
   expect_flight_as_forecast(edit player)
 }

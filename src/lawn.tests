@@ -21,12 +21,11 @@ fn ground_of(scene: Scene, cursor: Cell, cell: Cell) -> Ground {
   if is_on_perch and cursor.steps_to(cell) <= 2 { :reach } else { :grass }
 }
 
-fn seen_in(palette: ColorSupport, scene: Scene, arranging: Arranging) -> List<List<Look>> {
-  var page = Sheet.new(palette), frame = tui.Frame.new((80, 24))
+fn garden_looks(palette: ColorSupport, scene: Scene, arranging: Arranging) -> List<List<Look>> {
+  var page = Sheet.new(palette)
   day = rounds.plan_day(scene.layout, scene.blooms)
   arranging.paint_garden(edit page, scene.layout, scene.blooms, day)
-  page.show(edit frame)
-  xterm.looks(xterm.show(frame, palette))
+  xterm.looks(xterm.show(page))
 }
 
 test "in any garden, the cursor, each bird's patch and the grass all look different" {
@@ -39,7 +38,7 @@ test "in any garden, the cursor, each bird's patch and the grass all look differ
       arranging.point_or_lift(scene.layout, [tui.Key.tab, :tab, :right, :char('a')][rng.below(4)])
     }
 
-    rows = seen_in(palette, scene, arranging)
+    rows = garden_looks(palette, scene, arranging)
     for cell in garden.all_cells() {
       looks = xterm.looks_in(rows, cell)
       ground = ground_of(scene, arranging.cursor, cell)

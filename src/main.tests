@@ -4,7 +4,8 @@ import system { FakeEnv, FakeLog, FakeStdin, FakeStdout }
 import unix { FakeTerminal }
 import extra/tui
 import ./garden { Cell }
-import ./player { Player, down, words_of }
+import ./player { Player, down }
+import ./reading { words_of }
 import ./xterm
 
 with Env = FakeEnv.new(),
@@ -43,10 +44,10 @@ test "it says so if there's no terminal" {
 // These keys breed three lilacs, and end with their children in bloom in most of the pots.
 const two_seasons: Text = "e b \r\racd\r\r\r\rabc{down}def{down}ghi{down}jkl\r"
 
-fn flowers_grown(arguments: List<Text>) -> Text { screen_after(two_seasons, arguments) }
+fn flowers_grown(arguments: List<Text>) -> Text { words_after(two_seasons, arguments) }
 
 // Runs the program, and returns the words on its last screen.
-fn screen_after(keys: Str, arguments: List<Text>) -> Text {
+fn words_after(keys: Str, arguments: List<Text>) -> Text {
   Env.arguments = arguments
   words_of(frame_after(keys).text())
 }
@@ -79,9 +80,9 @@ test "without --seed, each run grows other flowers" {
 test "--commission makes that one the first, and it's the same in every game" {
   run_as_written()
   number = each(1, 10, 999)
-  screen = screen_after("n", ["--commission", "{number}", "--seed", "1"])
+  screen = words_after("n", ["--commission", "{number}", "--seed", "1"])
   expect screen.starts_with("Commission {number} ")
-  expect screen == screen_after("n", ["--commission", "{number}", "--seed", "2"])
+  expect screen == words_after("n", ["--commission", "{number}", "--seed", "2"])
 }
 
 test "--commission refuses any value but 1 to 999" {

@@ -2,17 +2,15 @@ import random
 import ./commissions { Number }
 import ./garden { Cell, Thing }
 import ./plain_birds
-import ./player {
-  Player, columns_of, down, escape, first_answer, left, line_with, perch_for_jade, right, shift_tab,
-  up, words_of,
-}
+import ./player { Player, down, escape, first_answer, left, perch_for_jade, right, shift_tab, up }
+import ./reading { drawn_in, footer_of, line_of, line_with, message_of, sidebar_of, words_of }
 
-fn request_on(screen: Str) -> Text { words_of(screen.lines()[22]) }
+fn request_on(screen: Str) -> Text { words_of(message_of(screen)) }
 fn is_lifted(screen: Str) -> Bool { screen.contains("↕") and screen.contains("Esc put back") }
 
 test "n opens commission 1, where a pot can't be lifted and one move ticks the pod" {
   var player = Player.new()
-  expect player.press("").lines()[23].ends_with("t tree  n neighbor  ? help")
+  expect footer_of(player.press("")).ends_with("t tree  n neighbor  ? help")
   screen = player.press("n")
   expect screen.starts_with(" Commission 1 ") and screen.contains("Today's seeds: 24")
   expect request_on(screen) == "☐ H × K by Jade 0 of 1 moves used"
@@ -20,11 +18,11 @@ test "n opens commission 1, where a pot can't be lifted and one move ticks the p
   expect refused.contains("Pots can't be lifted") and not is_lifted(refused)
 
   expect request_on(player.press(first_answer)) == "✓ H × K by Jade 1 of 1 moves used"
-  expect line_with(player.press("1"), "Jade   ■")
+  expect line_of(player.press("1"), :jade)
     == "Jade ■■○ defends H→K→J→╩ perch 2 pays: nectar 34 ≥ chasing 27"
-  expect line_with(player.press("2"), "Jade   ■")
+  expect line_of(player.press("2"), :jade)
     == "Jade ■■○ defends H→K→J→╩ perch 2 pays: nectar 29 ≥ chasing 27"
-  expect line_with(player.press("3"), "Jade   ■")
+  expect line_of(player.press("3"), :jade)
     == "Jade ■■○ circuit F→E→H perch 2 won't pay: nectar 21 < chasing 27"
 }
 
@@ -84,10 +82,10 @@ test "a neighbor's pot isn't given the tree or the origin of the one at home" {
 test "a flight that misses a pod says so and records nothing, and the next try can meet it" {
   var player = Player.new()
   arranged = player.press("n\t\t {left} ")
-  expect line_with(arranged, "Jade   ■").ends_with("perch 2 pays: nectar 18 ≥ chasing 18")
+  expect line_of(arranged, :jade).starts_with("Jade ■")
+  expect line_of(arranged, :jade).ends_with("perch 2 pays: nectar 18 ≥ chasing 18")
   expect player.press("\r").contains("The birds are out")
-  lines = player.press("\r").lines()
-  expect lines[2].ends_with("Not met. Missing:") and lines[4].ends_with("H × K by Jade")
+  expect sidebar_of(player.press("\r"))[1..4] == ["Not met. Missing:", "", "H × K by Jade"]
   expect player.press("v").contains("The birds haven't flown yet.")
   expect player.press("{escape}1") == arranged
 
@@ -140,7 +138,7 @@ test "Esc calls off a flight next door, and the commission can still be met" {
   flight = player.press("\r")
   for _ in 0..each(0, 100) { player.app.tick() }
   expect player.press(escape) == arranged
-  expect flight.lines()[23].contains("Esc call off the flight")
+  expect footer_of(flight).contains("Esc call off the flight")
   expect player.press("v").contains("The birds haven't flown yet.")
 
   met = player.press("{escape}\r{each("\r", " ")}")
@@ -217,7 +215,7 @@ test "s asks first, and any key but y leaves the commission as it was" {
   home = player.press("")
   expect player.press("s") == home
   before = player.press("n")
-  expect before.lines()[23].ends_with("s answer  Esc home  ? help")
+  expect footer_of(before).ends_with("s answer  Esc home  ? help")
   question = player.press("s")
   expect question.contains("Show an answer?") and request_on(question) == request_on(before)
   expect player.press(shift_tab) == question
@@ -277,12 +275,6 @@ test "in any commission, the ticks and the flight agree with the plain rules" (
   expect player.app.game.records.visits.is_empty() == counts.has(0)
 }
 
-// The two rows of what's drawn in a cell of the lawn.
-fn drawn_in(screen: Str, cell: Cell) -> List<Text> {
-  (x, y) = (1 + cell.column * 4, 2 + cell.row * 2)
-  screen.lines()[y..y + 2].map(line => columns_of(line, x, x + 3))
-}
-
 fn outlines_on(screen: Str) -> Int { screen.count("┄┬┄") + screen.count("└┴┘") }
 
 test "there are no ribbons next door, a perch's empty cell is marked, and home keeps its ribbon" {
@@ -290,7 +282,8 @@ test "there are no ribbons next door, a perch's empty cell is marked, and home k
   home = player.press(perch_for_jade)
   fresh = player.press("n\t")
   expect not fresh.contains("∞") and not fresh.contains("ribbon") and outlines_on(fresh) == 0
-  expect line_with(fresh, "Ember  ■").contains("perch 1 pays")
+  expect line_of(fresh, :ember).starts_with("Ember ■")
+    and line_of(fresh, :ember).contains("perch 1 pays")
     and fresh.contains("Today's seeds: 24")
   expect player.press("r") == fresh
 

@@ -1,6 +1,7 @@
 import ./garden { pot_count, pot_letter }
 import ./genes { Wild }
-import ./player { Player, down, escape, line_with, up, words_of }
+import ./player { Player, down, escape, screen_after, up }
+import ./reading { footer_of, line_with, words_of }
 
 // Never moves anything, keeps the three strongest plants, and sows from the top of the list. It
 // takes a cutting for any gene that those three lack, or it would soon lose one.
@@ -111,10 +112,7 @@ test "the help explains r, and what a bird does if its ribbon's perch won't pay"
   expect lines[18].ends_with("while it pays, or flies a circuit.")
 }
 
-fn keys_in_help(keys: Str) -> Text {
-  var player = Player.new()
-  words_of(player.press("{keys}?").lines()[23])
-}
+fn keys_in_help(keys: Str) -> Text { words_of(footer_of(screen_after("{keys}?"))) }
 
 test "the help lists t while arranging at home and in bloom" {
   expect keys_in_help(each("", "\t", "a ", "\r\r\r\r"))

@@ -6,7 +6,6 @@ import extra/tui { Key }
 import ./app { App }
 import ./commissions { Commission, Number }
 import ./garden { Cell, pot_count, pot_letter }
-import ./records { PlantId, Records }
 import ./view
 import ./xterm
 
@@ -41,10 +40,12 @@ pub fn Player.press(edit self, keys: Str) -> Text {
 }
 
 // Returns the screen of a terminal that has these colors.
-pub fn Player.seen_in(self, palette: ColorSupport) -> tui.Frame {
-  var frame = tui.Frame.new((80, 24))
-  @app.draw(palette).show(edit frame)
-  xterm.show(frame, palette)
+pub fn Player.seen_in(self, palette: ColorSupport) -> tui.Frame { xterm.show(@app.draw(palette)) }
+
+// Types the keys in a new game, and returns the text on the screen.
+pub fn screen_after(keys: Str) -> Text {
+  var player = Player.new()
+  player.press(keys)
 }
 
 // Plays a first season. Ember crosses C with E, whose seeds go in A and B, and L gets a cutting.
@@ -142,24 +143,4 @@ pub fn Player.play_until_bloom(edit self, edit rng: Rng) {
   @finish_sowing()
   expect @app.game.season == season + 1
   if @app.game.wish_season == season + 1 { @press_unseen(:escape) }
-}
-
-// Returns some of a line's columns.
-pub fn columns_of(line: Str, from: Size, to: Size) -> Text {
-  line.pad_end(to).char_list()[from..to].map(char => "{char}").join("")
-}
-
-// Returns the text with single spaces between its words.
-pub fn words_of(text: Str) -> Text { text.words().list().join(" ") }
-
-// Returns the first line on the screen that has this text, with single spaces between its words.
-pub fn line_with(screen: Str, text: Str) -> Text {
-  line = screen.lines().first_where(line => line.contains(text)) else panic("no {text} in {screen}")
-  words_of(line)
-}
-
-// The words that a screen should have for a plant's flower.
-pub fn flower(records: Records, plant: PlantId) -> Text {
-  kind = records.plants[plant].genome.kind()
-  "{"═".repeat(kind.tube)}✿ {kind.name()}"
 }

@@ -5,7 +5,8 @@ import ./art
 import ./birds { Bird }
 import ./commissions { Number }
 import ./garden { Cell, Garden }
-import ./player { Player, line_with, perch_for_jade }
+import ./player { Player, perch_for_jade }
+import ./reading { line_with }
 import ./xterm
 
 // The characters that are drawn in their background's color. A picture's pixels and the hedge's

@@ -1,34 +1,28 @@
 import random
 import ./plain_birds { Scene }
-import ./player { Player, columns_of, down, line_with, right, up, words_of }
-
-fn sidebar_after(keys: Str) -> List<Text> {
-  var player = Player.new()
-  player.press(keys).lines()[1..19].map(line => {
-    line.char_list().filter_map(char => "{char}")[min(left, line.char_count())..].join("").trim()
-  })
-}
+import ./player { Player, down, right, screen_after, up }
+import ./reading { columns_of, line_of, sidebar_of, words_of }
 
 test "a pot shows its flower, its genes and the birds that it suits" {
-  lines = sidebar_after("i")
+  lines = sidebar_of(screen_after("i"))
   expect lines[0] == "Pot I  long white" and lines[1] == "Suits Jade Needle"
   expect lines[3].ends_with("red  ○ ○") and lines[5].ends_with("tube ● ●")
 }
 
 test "a perch shows each bird's sums" {
-  lines = sidebar_after("\t")
+  lines = sidebar_of(screen_after("\t"))
   expect lines[1] == "7 intruders to chase"
   expect lines[4..7] == ["Ember       36 ≥ 14", "Jade        36 ≥ 21", "Needle      12 < 28"]
 }
 
 test "a perch that just breaks even is shown to pay" {
-  expect sidebar_after("\t\t\t\t {right.repeat(3)} a\t3")[4] == "Ember       12 ≥ 12"
+  expect sidebar_of(screen_after("\t\t\t\t {right.repeat(3)} a\t3"))[4] == "Ember       12 ≥ 12"
 }
 
-test "bare ground shows the wish" { expect sidebar_after(up)[1] == "long violet" }
+test "bare ground shows the wish" { expect sidebar_of(screen_after(up))[1] == "long violet" }
 
 test "the pointed pot's pods are listed first" {
-  lines = sidebar_after("i")
+  lines = sidebar_of(screen_after("i"))
   expect lines[9] == "Today's seeds: 24" and lines[10] == "5  I══✿ × J══✿  Needle"
 }
 
@@ -37,7 +31,7 @@ fn without_glyphs(line: Str) -> Text { words_of(line.replace("═", "").replace(
 
 test "the sidebar's pods begin the sowing's list, in the same order" {
   keys = "e b \trr"
-  expect sidebar_after(keys)[10..].map(without_glyphs) == [
+  expect sidebar_of(screen_after(keys))[10..].map(without_glyphs) == [
     "2 B × H Ember",
     "2 B × F Ember",
     "2 C × E Jade",
@@ -64,8 +58,7 @@ test "the sidebar's pods begin the sowing's list, in the same order" {
 
 test "of pods that have all three genes, those with more strong copies come first" {
   var player = Player.new(1, 4)
-  lines = player.press("n\t").lines()[11..19]
-  expect lines.map(line => without_glyphs(columns_of(line, left, 80))) == [
+  expect sidebar_of(player.press("n\t"))[10..].map(without_glyphs) == [
     "2 B × F Needle",
     "2 C × E Jade",
     "2 B × J Needle",
@@ -82,7 +75,7 @@ test "in any game, the birds set the seeds that the sidebar forecast" (seed: Int
   for _ in 0..rng.below(5) { player.play_season(edit rng) }
   player.maybe_tie_ribbons(edit rng)
   player.rearrange(edit rng)
-  lines = player.press("").lines()[10..19].map(line => words_of(columns_of(line, left, 80)))
+  lines = sidebar_of(player.press(""))[9..].map(line => words_of(line))
   seeds_before = player.app.game.records.seeds.size
   player.press_unseen(:enter)
 
@@ -111,7 +104,7 @@ test "in any game, the birds set the seeds that the sidebar forecast" (seed: Int
 test "in any game, a pot names the bird that bred its plant" (seed: Int, pot: Pot) {
   var player = Player.new(seed), rng = random.new(seed)
   for _ in 0..3 { player.play_season(edit rng) }
-  shown = columns_of(player.press("{pot_letter(pot)}").lines()[8], left + 13, 80)
+  shown = columns_of(sidebar_of(player.press("{pot_letter(pot)}"))[7], 13, 24)
   records = player.app.game.records
   id = records.plants[player.app.game.pots[pot]].seed
   expect shown.trim()
@@ -129,20 +122,19 @@ test "in any game, a perch's sums are the plain rules' for first pick, and say s
 
   // The sums are for a bird that has first pick, so ribbons don't change them.
   player.maybe_tie_ribbons(edit rng)
-  lines = player.press("a{"\t".repeat(perch + 1)}{Int(hour) + 1}").lines()
+  lines = sidebar_of(player.press("a{"\t".repeat(perch + 1)}{Int(hour) + 1}"))
   for index, bird in Bird.all {
     offer = scene.offers(bird, [])[perch]
     sign = if offer.nectar < offer.cost { "<" } else { "≥" }
-    expect words_of(columns_of(lines[5 + index], left, 80))
-      == "{bird.title} {offer.nectar} {sign} {offer.cost}"
+    expect words_of(lines[4 + index]) == "{bird.title} {offer.nectar} {sign} {offer.cost}"
   }
 
-  expect lines[8].ends_with("if each had first pick")
+  expect lines[7] == "if each had first pick"
 }
 
 test "a perch doesn't promise Jade the nectar that Ember guards from the next one" {
-  var player = Player.new()
-  screen = player.press("\t\t b{down} ")
-  expect line_with(screen, "○○○ circuit F").ends_with("Ember guards what's near perch 2")
+  screen = screen_after("\t\t b{down} ")
+  expect line_of(screen, :jade).starts_with("Jade ○○○ circuit F")
+  expect line_of(screen, :jade).ends_with("Ember guards what's near perch 2")
   expect screen.contains("Jade        36 ≥ 27") and screen.contains("if each had first pick")
 }

@@ -1,6 +1,7 @@
 import random
 import ./commissions { Commission }
-import ./player { Player, columns_of, down, escape, first_answer, flower, line_with, up, words_of }
+import ./player { Player, down, escape, first_answer, shift_tab, up }
+import ./reading { columns_of, flower, footer_of, line_with, words_of }
 import ./records { PlantId, Records }
 
 // Blue E stands in for B in Ember's patch, so the first pod is three seeds of C × E.
@@ -77,8 +78,6 @@ test "an earned pod stays apart from the same cross at home, and is gone next se
     and not next.contains("№")
 }
 
-fn footer_of(screen: Str) -> Text { words_of(screen.lines()[23]) }
-
 test "holding Enter doesn't throw away what a commission earned, and y does" {
   var player = Player.new()
   pots = player.app.game.pots
@@ -108,8 +107,8 @@ test "any key but y only takes the question about earned seeds away" {
   before = player.press("\r\r")
   expect player.press("\r") != before
 
-  // The last two are Shift-Tab and Ctrl-A.
-  expect player.press(each("\r", escape, down, " ", "n", "q", "?", "v", "w", "\x1b[Z", "\x01"))
+  // The last is Ctrl-A.
+  expect player.press(each("\r", escape, down, " ", "n", "q", "?", "v", "w", shift_tab, "\x01"))
     == before
   expect player.press("y") == before
 }

@@ -1,6 +1,7 @@
 import random { Rng }
 import ./birds { Bird }
-import ./player { Player, columns_of, down, escape, flower, left, line_with, right, up, words_of }
+import ./player { Player, down, escape, left, right, up }
+import ./reading { columns_of, flower, line_with, words_of }
 import ./records { Visit }
 import ./garden
 

@@ -1,5 +1,6 @@
 import random
-import ./player { Player, columns_of, down, escape, flower, line_with, up, words_of }
+import ./player { Player, down, escape, up }
+import ./reading { columns_of, flower, line_with, words_of }
 
 test "the log is empty until the birds have flown" {
   var player = Player.new()

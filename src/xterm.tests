@@ -1,12 +1,15 @@
 // What xterm shows of a frame, and how well that can be read.
-import colors { ColorSupport }
+import colors
 import extra/tui { Color, Frame }
 import ./garden { Cell }
+import ./reading { corner_of, frame_of }
+import ./sheet { Sheet }
 
-// Sends a frame to a terminal that has these colors, and returns that terminal's screen.
-pub fn show(take frame: Frame, palette: ColorSupport) -> Frame {
-  var display = tui.Display.new(tui.Modes { palette }), screen = tui.Pane.new(80, 24, 0)
-  _ = screen.push(display.draw(frame))
+// Sends a sheet to a terminal that has the sheet's palette, and returns that terminal's screen.
+pub fn show(page: Sheet) -> Frame {
+  var display = tui.Display.new(tui.Modes { palette: page.palette })
+  var screen = tui.Pane.new(80, 24, 0)
+  _ = screen.push(display.draw(frame_of(page)))
   screen.frame(0)
 }
 
@@ -74,6 +77,6 @@ pub fn looks(screen: Frame) -> List<List<Look>> {
 
 // The eight characters of a cell of the lawn.
 pub fn looks_in(rows: [List<Look>], cell: Cell) -> List<Look> {
-  (x, y) = (1 + cell.column * 4, 2 + cell.row * 2)
+  (x, y) = corner_of(cell)
   rows[y][x..x + 4] + rows[y + 1][x..x + 4]
 }
