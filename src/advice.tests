@@ -77,13 +77,13 @@ fn is_borne_out(screen: Str, flown: Game, pot: Pot?) -> Bool {
 }
 
 test "in any game, the advice is borne out by the flight that follows" (seed: Int) {
-  var player = Player.new(seed), rng = random.new(seed)
+  var rng = random.new(seed)
 
   // Chance alone hardly ever makes a garden with few seeds, so half of the games start from one.
-  if rng.below(2) == 0 {
-    player = with_no_seeds(seed)
+  var player = if rng.below(2) == 0 {
+    with_no_seeds(seed)
   } else {
-    for _ in 0..rng.below(5) { player.play_season(edit rng) }
+    Player.in_drawn_season(seed, edit rng)
   }
 
   player.maybe_tie_ribbons(edit rng)

@@ -1,5 +1,5 @@
 import codec
-import random
+import random { Rng }
 import sha256
 import ./garden
 import ./player { Player, escape, shift_tab }
@@ -65,18 +65,31 @@ const keys: List<Key> = [
   :page_down,
 ]
 
-const letters = "abcdefghijkl   123tvw?qnsyrré"
+const letters: List<Char> = "abcdefghijkl   123tvw?qnsyrré".char_list()
+
+fn any_key(edit rng: Rng) -> Key {
+  if rng.below(2) == 0 {
+    keys[rng.below(keys.size)]
+  } else {
+    :char(letters[rng.below(letters.size)])
+  }
+}
 
 test "no keys can break a screen" (seed: Int) {
   var app = App.new(seed), rng = random.new(seed)
   for _ in 0..300 {
-    match rng.below(5) {
-      0 => app.tick()
-      1 | 2 => app.press(keys[rng.below(keys.size)])
-      else => app.press(:char(letters.char_list()[rng.below(letters.char_count())]))
-    }
-
+    if rng.below(5) == 0 { app.tick() } else { app.press(any_key(edit rng)) }
     expect app.draw() succeeds
+  }
+}
+
+test "no keys can break a screen in a game that earns seeds" (seed: Int, number: Number) {
+  var player = Player.new(seed, number), rng = random.new(seed)
+  player.solve_next()
+  player.press_unseen(:enter)
+  for _ in 0..100 {
+    player.press_unseen(any_key(edit rng))
+    expect player.app.draw() succeeds
   }
 }
 
@@ -142,21 +155,4 @@ test "every commission has the garden, the request and the answer that it always
   }
 
   expect codec.hex(sha256.sha256(all)[..8]) == "78071bedf89fddf8"
-}
-
-test "no keys can break a screen in a game that earns seeds" (seed: Int, number: Number) {
-  var player = Player.new(seed, number), rng = random.new(seed)
-  player.solve_next()
-  player.press_unseen(:enter)
-  for _ in 0..100 {
-    player.app.press(
-      if rng.below(2) == 0 {
-        keys[rng.below(keys.size)]
-      } else {
-        :char(letters.char_list()[rng.below(letters.char_count())])
-      }
-    )
-
-    expect player.app.draw() succeeds
-  }
 }

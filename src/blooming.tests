@@ -18,8 +18,8 @@ test "the arrows and letters point at pots, and Enter goes back to the garden" {
 }
 
 test "in any game, each tile has its own plant's kind and bird" (seed: Int) {
-  var player = Player.new(seed), rng = random.new(seed)
-  for _ in 0..rng.below(5) { player.play_season(edit rng) }
+  var rng = random.new(seed)
+  var player = Player.in_drawn_season(seed, edit rng)
   pots_before = player.app.game.pots
   player.play_until_bloom(edit rng)
 

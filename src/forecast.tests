@@ -174,8 +174,8 @@ test "in any game, the birds make the visits that the screen forecast" (
   seed: Int,
   is_carrying: Bool,
 ) {
-  var player = Player.new(seed), rng = random.new(seed)
-  for _ in 0..rng.below(5) { player.play_season(edit rng) }
+  var rng = random.new(seed)
+  var player = Player.in_drawn_season(seed, edit rng)
   player.maybe_tie_ribbons(edit rng)
   player.rearrange(edit rng)
   if is_carrying {

@@ -55,6 +55,13 @@ pub fn Player.in_bloom() -> Player {
   player
 }
 
+// Plays up to four seasons at random, and stops in the garden.
+pub fn Player.in_drawn_season(seed: Int, edit rng: Rng) -> Player {
+  var player = Player.new(seed)
+  for _ in 0..rng.below(5) { player.play_season(edit rng) }
+  player
+}
+
 // Meets commission 1, and comes home.
 pub fn Player.with_first_earnings(seed: Int = 1) -> Player {
   var player = Player.new(seed)

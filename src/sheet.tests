@@ -66,8 +66,8 @@ test "a starting cell's mark can be seen, even under the cursor" {
 test "in any game, all that's written can be seen, however few colors the terminal has" (
   seed: Int,
 ) {
-  var player = Player.new(seed), rng = random.new(seed)
-  for _ in 0..rng.below(5) { player.play_season(edit rng) }
+  var rng = random.new(seed)
+  var player = Player.in_drawn_season(seed, edit rng)
   player.maybe_tie_ribbons(edit rng)
   player.rearrange(edit rng)
 

@@ -71,8 +71,8 @@ test "of pods that have all three genes, those with more strong copies come firs
 }
 
 test "in any game, the birds set the seeds that the sidebar forecast" (seed: Int) {
-  var player = Player.new(seed), rng = random.new(seed)
-  for _ in 0..rng.below(5) { player.play_season(edit rng) }
+  var rng = random.new(seed)
+  var player = Player.in_drawn_season(seed, edit rng)
   player.maybe_tie_ribbons(edit rng)
   player.rearrange(edit rng)
   lines = sidebar_of(player.press(""))[9..].map(line => words_of(line))

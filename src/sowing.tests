@@ -134,8 +134,8 @@ fn selected_label(screen: Str) -> Text {
 }
 
 test "in any game, each pot grows what was selected when its letter was pressed" (seed: Int) {
-  var player = Player.new(seed), rng = random.new(seed)
-  for _ in 0..rng.below(5) { player.play_season(edit rng) }
+  var rng = random.new(seed)
+  var player = Player.in_drawn_season(seed, edit rng)
   player.rearrange(edit rng)
   player.press_unseen(:enter, 2)
   before = copy player.app.game
@@ -186,8 +186,8 @@ fn expect_odds(screen: Str, odds: Map<Kind, Int>) {
 }
 
 test "in any game, pods with more of the genes come first, and each shows its odds" (seed: Int) {
-  var player = Player.new(seed), rng = random.new(seed), gene_counts = List<Int>()
-  for _ in 0..rng.below(5) { player.play_season(edit rng) }
+  var rng = random.new(seed), gene_counts = List<Int>()
+  var player = Player.in_drawn_season(seed, edit rng)
   player.rearrange(edit rng)
   player.press_unseen(:enter, 2)
   blooms = player.app.game.blooms()
