@@ -6,7 +6,7 @@ import ./birds { Bird }
 import ./commissions { Number }
 import ./garden { Cell, Garden }
 import ./player { Player, perch_for_jade }
-import ./reading { line_with }
+import ./reading { frame_of, line_with }
 import ./xterm
 
 // The characters that are drawn in their background's color. A picture's pixels and the hedge's
@@ -26,6 +26,18 @@ fn expect_readable(player: Player) {
     expect invisible(screen) == ""
     if palette is :ansi16 { expect xterm.hard_to_read(screen) == "" }
   }
+}
+
+// Checks that the screen is the one that has this text, and that all of it can be read.
+fn expect_readable_at(player: Player, text: Str) {
+  expect frame_of(player.app.draw()).text().contains(text)
+  expect_readable(player)
+}
+
+// Presses a key, and checks the screen that it leads to.
+fn reach(edit player: Player, key: Key, text: Str, times: Int = 1) {
+  player.press_unseen(key, times)
+  expect_readable_at(player, text)
 }
 
 test "the selected visit can be read in 16 colors" {
@@ -71,58 +83,56 @@ test "in any game, all that's written can be seen, however few colors the termin
   player.maybe_tie_ribbons(edit rng)
   player.rearrange(edit rng)
 
-  // These go through the garden, the flight, the sowing, the blooms and the pages.
-  keys: List<Key> = [:tab, :char('a'), :enter, :enter, :char('b'), :down, :enter, :char('t')]
-  for key in keys + [:down, :char('v'), :char('w'), :char('?'), :char('q')] {
-    player.press_unseen(key, if key is :tab | :down { rng.below(15) } else { 1 })
-    if player.app.is_animating() {
-      for _ in 0..rng.below(30) { player.app.tick() }
-    }
+  reach(edit player, :tab, "Bred by Hummingbirds", times: rng.below(15))
+  reach(edit player, :char('a'), "Pot A")
 
-    expect_readable(player)
-  }
+  player.press_unseen(:enter)
+  for _ in 0..rng.below(30) { player.app.tick() }
+  expect_readable_at(player, "The birds are out")
+
+  reach(edit player, :enter, "Choose which seeds to sow")
+  reach(edit player, :char('b'), "B ↳")
+  reach(edit player, :down, "Choose which seeds to sow", times: rng.below(15))
+  reach(edit player, :enter, "bloom")  // "In bloom", or now and then "Your wish has bloomed"
+  reach(edit player, :char('t'), "Family tree")
+  reach(edit player, :down, "Family tree", times: rng.below(15))
+  reach(edit player, :char('v'), "Recorded visits")
+  reach(edit player, :char('w'), "Album")
+  reach(edit player, :char('?'), "How it works")
+  reach(edit player, :char('q'), "Quit?")
 }
 
 test "in any commission, all that's written can be seen too" (seed: Int, number: Number) {
   var player = Player.new(seed, number)
+  reach(edit player, :char('n'), "Commission {number}")
+  reach(edit player, :char('a'), "Pot A")
+  reach(edit player, :char(' '), "Pots can't be lifted")
+  reach(edit player, :enter, "call off the flight")
+  reach(edit player, :enter, "Not met")
+  reach(edit player, :char('s'), "Show an answer?")
+  reach(edit player, :escape, "s answer")
+  reach(edit player, :escape, "n neighbor")
 
-  // These go through a refusal, a flight that misses and the question about an answer.
-  keys: List<Key> = [
-    :char('n'),
-    :char('a'),
-    :char(' '),
-    :enter,
-    :enter,
-    :char('s'),
-    :escape,
-    :escape,
-  ]
-  for key in keys {
-    player.press_unseen(key)
-    expect_readable(player)
-  }
-
-  // These go through the earnings, the sowing and its question, a tree and the log.
   player.solve_next()
-  for key in [
-    Key.tab,
-    :enter,
-    :enter,
-    :enter,
-    :enter,
-    :enter,
-    :char('a'),
-    :enter,
-    :char('y'),
-    :char('a'),
-    :char('t'),
-    :down,
-    :up,
-    :char('v'),
-  ] {
-    player.press_unseen(key)
-    expect_readable(player)
-  }
+  reach(edit player, :tab, "✓")
+  reach(edit player, :enter, "call off the flight")
+  reach(edit player, :enter, "You earned")
+  reach(edit player, :enter, "n neighbor")
+  reach(edit player, :enter, "The birds are out")
+  reach(edit player, :enter, "This pod is commission {number}'s")
+  reach(edit player, :char('a'), "seed of №{number}")
 
+  // The first few commissions may earn just the one seed, and then nothing is asked.
+  reach(
+    edit player,
+    :enter,
+    if player.app.game.unsown_earnings() > 0 { "Throw away" } else { "bloom" },
+  )
+  reach(edit player, :char('y'), "bloom")
+  reach(edit player, :char('a'), "bloom")
+  reach(edit player, :char('t'), "commission {number}'s")
+  reach(edit player, :down, "grows next door")
+  reach(edit player, :up, "brought the parents")
+  reach(edit player, :char('v'), "Recorded visits")
   expect player.press("").contains("№{number}")
 }
