@@ -2,9 +2,9 @@ import codec
 import random { Rng }
 import sha256
 import ./garden
-import ./player { Player, escape, shift_tab }
+import ./player { Player, down, escape, left, screen_after, shift_tab }
 import ./pods { pods_of_day }
-import ./reading { footer_of }
+import ./reading { footer_of, line_with, sidebar_of }
 
 test "quitting takes a y, and any other key only cancels it" {
   var player = Player.new()
@@ -155,4 +155,20 @@ test "every commission has the garden, the request and the answer that it always
   }
 
   expect codec.hex(sha256.sha256(all)[..8]) == "78071bedf89fddf8"
+}
+
+test "the README's first season goes as it says, in any game" (seed: Int) {
+  var player = Player.new(seed)
+  expect sidebar_of(player.press("e b "))[10] == "3  C ✿  × E ✿   Ember"
+  _ = player.press("\r")
+  while player.app.is_animating() { player.app.tick() }
+  expect player.press("a").contains("A ↳  seed of C × E")
+  expect line_with(player.press("\rt"), "▸").starts_with("▸ ✿ short lilac #13 bred by Ember")
+  expect player.press("{escape}\r").contains("Enter fly")
+}
+
+test "the README's ribbon and commission go as it says" {
+  expect screen_after("i b ").contains("Ember can't drink from I")
+  expect screen_after("i b \trr").contains("Perch 1  Jade's ribbon")
+  expect screen_after("n\t\t {left}{left}{down}{down} \r\r").contains("You earned 2 seeds.")
 }

@@ -12,6 +12,10 @@ test "two wild plants have only one kind of child" {
   expect children.keys().map(kind => kind.name()) == ["medium pink"]
 }
 
+test "one in four seeds of a short lilac and a long white is a medium lilac" {
+  expect odds(Kind { ..medium_lilac, tube: 0 }, Wild.white.kind).get(medium_lilac) == 16
+}
+
 test "two medium lilacs can give any kind, and one seed in 64 is the wish" {
   children = odds(medium_lilac, medium_lilac)
   expect children.size == 27 and children.get(wish) == 1 and children.get(medium_lilac) == 8
