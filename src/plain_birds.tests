@@ -1,7 +1,8 @@
 // A slow, plain version of the birds' rules, for tests to compare with the real one.
 //
-// It's written from NOTES.md, with its own numbers and sums. Don't have it call patches, rounds or
-// the functions of birds, or a slip there would change both versions.
+// It's written from README.md and NOTES.md, with its own numbers and sums. Don't have it call
+// patches, rounds, pods, `roost_of` or the functions of birds, or a slip there would change both
+// versions.
 import random { Rng }
 import ./birds { Bird, Hour }
 import ./garden { Cell, Garden, Perch, Thing }
