@@ -105,5 +105,5 @@ README.md has the main ones, and these are the rest.
   that says a commission is met counts as home.
 - Enter and Space skip to the end of a flight. At home, so does Esc.
 - `q` and `s` ask first. `y` agrees to a question at once, and any other key only takes it away.
-  A key with Ctrl or Shift does that just to the question about earned seeds, and leaves the others.
+  A key such as Ctrl-A or Shift-Tab takes away the one about earned seeds, but leaves those two.
 - Ctrl-C ends the game at once.
